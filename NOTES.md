@@ -1,0 +1,13 @@
+# Notes
+
+## Open questions about the spec
+- **Does a category's list of subcategories cover all of it?** The spec doesn't say, and we assume that it may not. So a duck stays a duck even if mallard is the only duck in the tree, since calling it a mallard would go beyond the evidence.
+- **Can a description miss some of the items?** We assume that it can't, since the spec speaks of "the same items". Two descriptions with different totals conflict. A counter who may have missed some can record them under the root.
+
+## Rules that must always hold
+1. Adding two tallies loses no item and invents none: each category ends up with what both had there.
+2. Coarsening loses no item and invents none, and only moves an item to a category that contains it.
+3. A tally is called a more detailed version of another exactly when their items can be paired off, each with one in the same category or a broader one.
+4. Two descriptions are merged exactly when the same items could satisfy both, and the merged tally is those items, with all the detail of each description.
+5. Merging makes no item more specific than the evidence allows: whatever the items really are, if they satisfy both descriptions, they satisfy the merged one.
+6. When two descriptions can't be merged, the category that's named really can't fit: they need more items in it than one of them has room for.
