@@ -1,0 +1,104 @@
+// A tree of named categories, which the rest of the package refers to by number.
+
+// Category 0 is the root, and every other category comes after its parent. So a forward loop meets
+// parents first, a backward loop meets children first, and nothing has to recurse.
+pub type Tree { layout: Frozen<Layout> }
+
+Tree is Equal
+
+type Layout { names: List<Text>, numbers: Map<Text, Size>, parents: List<Size> }
+
+Layout is Equal
+
+// Why some links don't make a tree. Each case holds the name of the category that's at fault.
+pub type TreeError = root_has_parent(Text) | two_parents(Text) | unknown_parent(Text) | cycle(Text)
+
+TreeError is Shown {
+  fn text(self) -> Text {
+    match self {
+      :root_has_parent(name) => "\"{name}\" is the root, so it can't have a parent"
+      :two_parents(name) => "\"{name}\" has two different parents"
+      :unknown_parent(name) => "\"{name}\" is given as a parent, but isn't in the tree"
+      :cycle(name) => "\"{name}\" is inside itself"
+    }
+  }
+}
+
+pub data UnknownCategory { name: Text }
+
+UnknownCategory is Shown {
+  fn text(self) -> Text { "the tree has no category \"{@name}\"" }
+}
+
+// Makes a tree from its root and a (category, parent) link for each other category. The order of
+// the links makes no difference.
+pub fn Tree.new(root: Str, links: [(Text, Text)]) -> Tree fails TreeError {
+  parent_of = parents_by_name(root, links)
+  layout = lay_out(root, parent_of)
+  for name, _ in parent_of {
+    if not layout.numbers.has(name) { fail why_unreached(name, parent_of) }
+  }
+
+  Tree { layout: Frozen.of(layout) }
+}
+
+fn parents_by_name(root: Str, links: [(Text, Text)]) -> Map<Text, Text> fails TreeError {
+  var parent_of = Map<Text, Text>()
+  for (name, parent) in links {
+    if name == root { fail :root_has_parent(name) }
+    if parent_of.put(name, parent) is some(earlier) and earlier != parent {
+      fail :two_parents(name)
+    }
+  }
+
+  parent_of
+}
+
+// Numbers the categories that can be reached from the root, depth first. Siblings are sorted, so
+// that the same links in another order make an equal tree.
+fn lay_out(root: Str, parent_of: Map<Text, Text>) -> Layout {
+  var children_of = Map<Text, List<Text>>()
+  for name, parent in parent_of { children_of.get_or_insert(parent, []).push(name) }
+
+  var names = List<Text>(), numbers = Map<Text, Size>(), parents = List<Size>()
+  var waiting: List<(Text, Size)> = [(root, 0)]
+  while waiting.pop() is some((name, parent)) {
+    number = names.size
+    if children_of.swap_remove(name) is some(children) {
+      for child in children.sorted().reversed() { waiting.push((child, number)) }
+    }
+
+    numbers[name] = number
+    names.push(name)
+    parents.push(parent)
+  }
+
+  Layout { names, numbers, parents }
+}
+
+// Follows the parents of a category that doesn't lead to the root, until they run out or repeat.
+fn why_unreached(start: Str, parent_of: Map<Text, Text>) -> TreeError {
+  var unvisited = Set.of(parent_of.keys()), name: Text = start
+  while unvisited.swap_remove(name) {
+    decreases unvisited.size
+
+    name = parent_of.get(name) else panic("every unvisited category has a link")
+  }
+
+  if parent_of.has(name) { :cycle(name) } else { :unknown_parent(name) }
+}
+
+// Lists the categories as an outline would: each one before its subcategories, which are sorted.
+pub fn Tree.categories(self) -> [Text] { @layout.names }
+
+pub fn Tree.has(self, category: Str) -> Bool { @layout.numbers.has(category) }
+
+// Returns none for the root.
+pub fn Tree.parent(self, category: Str) -> Str? fails UnknownCategory {
+  number = @number(category)
+  if number == 0 { none } else { @layout.names[@layout.parents[number]] }
+}
+
+internal fn Tree.number(self, category: Str) -> Size fails UnknownCategory {
+  @layout.numbers.get(category) else fail UnknownCategory { name: category }
+}
