@@ -7,3 +7,90 @@ import ./tree as trees
 pub type Tree = trees.Tree
 pub type TreeError = trees.TreeError
 pub type UnknownCategory = trees.UnknownCategory
+
+pub type Count = Int where it >= 0
+
+// Both lists are indexed by a category's number. `counts` has the items that are known by exactly
+// that category, and `totals` also has those in its subcategories, at any depth.
+pub type Tally { pub readonly tree: Tree, counts: List<Count>, totals: List<Count> }
+
+Tally is Equal
+
+Tally is Shown {
+  fn text(self) -> Text {
+    if @total() == 0 { return "nothing" }
+    @entries().map(((category, count)) => "{count} {category}").join(", ")
+  }
+}
+
+pub data NegativeCount { category: Text, count: Int }
+
+NegativeCount is Shown {
+  fn text(self) -> Text {
+    "the count for \"{@category}\" is {@count}, which is negative"
+  }
+}
+
+// A tally's total has to fit in an Int.
+pub data TooManyItems {}
+
+TooManyItems is Shown {
+  fn text(self) -> Text { "a tally can't hold more than {Int.max_value()} items" }
+}
+
+// Makes a tally from (category, count) entries. Each item belongs in just one entry, for the most
+// specific category that it's known by. Entries for the same category add up.
+pub fn Tally.new(tree: Tree, entries: [(Text, Int)]) -> Tally
+    fails UnknownCategory | NegativeCount | TooManyItems {
+  var counts = List<Count>.filled(tree.size(), 0), total = 0
+  for (category, count) in entries {
+    number = tree.number(category)
+    if count < 0 { fail NegativeCount { category, count } }
+    total = total.checked_add(count) else fail TooManyItems {}
+    counts[number] += count
+  }
+
+  Tally.of_counts(tree, counts)
+}
+
+fn Tally.of_counts(tree: Tree, take counts: List<Count>) -> Tally {
+  parents = tree.parents()
+  var totals = copy counts
+  for category in reverse 1..parents.size { totals[parents[category]] += totals[category] }
+  Tally { tree, counts, totals }
+}
+
+pub fn Tally.total(self) -> Count { @totals[0] }
+
+// The number of items that are known by this category and nothing more specific.
+pub fn Tally.count(self, category: Str) -> Count fails UnknownCategory {
+  @counts[@tree.number(category)]
+}
+
+// The number of items that are certainly in this category, including those in its subcategories.
+pub fn Tally.at_least(self, category: Str) -> Count fails UnknownCategory {
+  @totals[@tree.number(category)]
+}
+
+// The number of items that could be in this category. That also has those that are known only by a
+// broader one.
+pub fn Tally.at_most(self, category: Str) -> Count fails UnknownCategory {
+  var at = @tree.number(category)
+  var most = @totals[at]
+  while at > 0 {
+    at = @tree.parents()[at]
+    most += @counts[at]
+  }
+
+  most
+}
+
+// Lists the counts that aren't 0, in the tree's order and in the form that `Tally.new` takes.
+pub fn Tally.entries(self) -> List<(Text, Int)> {
+  var entries = List<(Text, Int)>()
+  for number, count in @counts {
+    if count > 0 { entries.push((@tree.categories()[number], count)) }
+  }
+
+  entries
+}

@@ -102,3 +102,8 @@ pub fn Tree.parent(self, category: Str) -> Str? fails UnknownCategory {
 internal fn Tree.number(self, category: Str) -> Size fails UnknownCategory {
   @layout.numbers.get(category) else fail UnknownCategory { name: category }
 }
+
+internal fn Tree.size(self) -> Size { @layout.parents.size }
+
+// The number of each category's parent. The root's entry means nothing.
+internal fn Tree.parents(self) -> [Size] { @layout.parents }

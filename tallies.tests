@@ -1,0 +1,49 @@
+fn birds() -> Tree {
+  Tree.new("bird", [
+    ("duck", "bird"),
+    ("mallard", "duck"),
+    ("teal", "duck"),
+    ("gull", "bird"),
+    ("kittiwake", "gull"),
+  ]) catch e {
+    panic("{e}")
+  }
+}
+
+fn tally(entries: [(Text, Int)]) -> Tally { Tally.new(birds(), entries) }
+
+fn field_count() -> Tally { tally([("duck", 4), ("mallard", 2), ("bird", 3)]) }
+
+const most_items = Int.max_value()
+
+test "a tally says how many items are, must be and could be in a category" {
+  seen = field_count()
+  expect seen.total() == 9
+  expect (seen.count("duck"), seen.at_least("duck"), seen.at_most("duck")) == (4, 6, 9)
+  expect (seen.count("teal"), seen.at_least("teal"), seen.at_most("teal")) == (0, 0, 7)
+  expect (seen.count("gull"), seen.at_least("gull"), seen.at_most("gull")) == (0, 0, 3)
+  expect (seen.count("bird"), seen.at_least("bird"), seen.at_most("bird")) == (3, 9, 9)
+}
+
+test "entries add up, and are listed in the tree's order without the zeros" {
+  seen = tally([("gull", 1), ("teal", 0), ("duck", 2), ("gull", 4)])
+  expect seen.entries() == [("duck", 2), ("gull", 5)]
+  expect tally(seen.entries()) == seen
+  expect "{seen}" == "2 duck, 5 gull" and "{tally([])}" == "nothing"
+}
+
+test "an unknown category is refused, and isn't taken for a count of 0" {
+  expect tally([("owl", 0)]) fails UnknownCategory { name: "owl" }
+  expect field_count().count("owl") fails UnknownCategory { name: "owl" }
+  expect field_count().at_least("owl") fails UnknownCategory { name: "owl" }
+  expect field_count().at_most("owl") fails UnknownCategory { name: "owl" }
+}
+
+test "a negative count is refused, even if another entry would make up for it" {
+  expect tally([("duck", 5), ("duck", -1)]) fails NegativeCount { category: "duck", count: -1 }
+}
+
+test "a tally holds as many items as an Int can count" {
+  expect tally([("teal", most_items - 1), ("bird", 1)]).at_most("teal") == most_items
+  expect tally([("teal", most_items), ("gull", 1)]) fails TooManyItems {}
+}
