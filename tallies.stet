@@ -94,3 +94,17 @@ pub fn Tally.entries(self) -> List<(Text, Int)> {
 
   entries
 }
+
+// Two tallies can only be combined or compared if their trees have the same root and links.
+pub data DifferentTrees {}
+
+DifferentTrees is Shown {
+  fn text(self) -> Text { "the tallies have different category trees" }
+}
+
+// Pools two tallies of different items, such as the counts from two lakes.
+pub fn Tally.add(self, other: Tally) -> Tally fails DifferentTrees | TooManyItems {
+  if @tree != other.tree { fail DifferentTrees {} }
+  if other.total() > Int.max_value() - @total() { fail TooManyItems {} }
+  Tally.of_counts(@tree, List.filled_by(@tree.size(), at => @counts[at] + other.counts[at]))
+}

@@ -47,3 +47,26 @@ test "a tally holds as many items as an Int can count" {
   expect tally([("teal", most_items - 1), ("bird", 1)]).at_most("teal") == most_items
   expect tally([("teal", most_items), ("gull", 1)]) fails TooManyItems {}
 }
+
+test "adding keeps every item at the depth where it was recorded" {
+  sum = field_count().add(tally([("duck", 1), ("kittiwake", 2)]))
+  expect "{sum}" == "3 bird, 5 duck, 2 mallard, 2 kittiwake"
+  expect field_count().add(tally([])) == field_count()
+}
+
+test "a sum that's too large is refused" {
+  expect tally([("teal", most_items - 1)]).add(tally([("gull", 1)])).total() == most_items
+  expect tally([("teal", most_items)]).add(tally([("gull", 1)])) fails TooManyItems {}
+}
+
+// Returns tallies of one duck, on two trees that share either their shape or their names.
+fn mismatched_tallies() -> (Tally, Tally) {
+  first = Tree.new("bird", [("duck", "bird"), ("teal", "duck")]) catch e { panic("{e}") }
+  links: List<(Text, Text)> = [("duck", "bird"), each(("wigeon", "duck"), ("teal", "bird"))]
+  (Tally.new(first, [("duck", 1)]), Tally.new(Tree.new("bird", links), [("duck", 1)]))
+}
+
+test "tallies on different trees aren't added" {
+  (first, second) = mismatched_tallies()
+  expect first.add(second) fails DifferentTrees {}
+}

@@ -1,0 +1,48 @@
+// Compares the package with a slow model, which handles one item at a time. The model names each
+// category by its path, such as "/1/3/", and describes some items by a list with one path for each.
+import tallies { Tally, Tree }
+
+type Pick = Int where 0 <= it < 60
+type Picks = List<Pick> where it.size <= 5
+
+data World { paths: List<Text>, tree: Tree }
+
+// Each pick adds a category under one of the earlier ones.
+fn World.new(shape: [Pick]) -> World {
+  var paths: List<Text> = ["/"], links = List<(Text, Text)>()
+  for pick in shape {
+    parent = paths[pick % paths.size]
+    path = "{parent}{paths.size}/"
+    links.push((path, parent))
+    paths.push(path)
+  }
+
+  World { paths, tree: Tree.new("/", links) }
+}
+
+fn World.items(self, picks: [Pick]) -> List<Text> { picks.map(pick => @paths[pick % @paths.size]) }
+
+fn World.tally(self, items: [Text]) -> Tally { Tally.new(@tree, items.map(item => (item, 1))) }
+
+fn is_in(path: Str, category: Str) -> Bool { path.starts_with(category) }
+
+fn count_in(items: [Text], category: Str) -> Int { items.count(item => is_in(item, category)) }
+
+fn room_in(items: [Text], category: Str) -> Int {
+  items.count(item => is_in(item, category) or is_in(category, item))
+}
+
+fn World.expect_items(self, tally: Tally, items: [Text]) {
+  expect tally.total() == items.size
+  for path in @paths {
+    expect tally.count(path) == items.count(item => item == path)
+    expect tally.at_least(path) == count_in(items, path)
+    expect tally.at_most(path) == room_in(items, path)
+  }
+}
+
+test "a sum has the items of both tallies" (shape: Picks, first: Picks, second: Picks) {
+  world = World(shape)
+  (a, b) = (world.items(first), world.items(second))
+  world.expect_items(world.tally(a).add(world.tally(b)), a + b)
+}
