@@ -108,3 +108,28 @@ pub fn Tally.add(self, other: Tally) -> Tally fails DifferentTrees | TooManyItem
   if other.total() > Int.max_value() - @total() { fail TooManyItems {} }
   Tally.of_counts(@tree, List.filled_by(@tree.size(), at => @counts[at] + other.counts[at]))
 }
+
+// Keeps only these categories and the root. Each item moves to the nearest one that contains it.
+pub fn Tally.coarsen(self, categories: [Text]) -> Tally fails UnknownCategory {
+  var is_kept = List.filled(@tree.size(), false)
+  for category in categories { is_kept[@tree.number(category)] = true }
+  @keeping(is_kept)
+}
+
+// Keeps only the categories that are at most `depth` levels below the root.
+pub fn Tally.coarsen_to_depth(self, depth: Size) -> Tally {
+  @keeping(@tree.depths().map(each => each <= depth))
+}
+
+fn Tally.keeping(self, is_kept: [Bool]) -> Tally {
+  parents = @tree.parents()
+  var counts = copy @counts
+  for category in reverse 1..parents.size {
+    if not is_kept[category] {
+      counts[parents[category]] += counts[category]
+      counts[category] = 0
+    }
+  }
+
+  Tally.of_counts(@tree, counts)
+}

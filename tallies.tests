@@ -70,3 +70,18 @@ test "tallies on different trees aren't added" {
   (first, second) = mismatched_tallies()
   expect first.add(second) fails DifferentTrees {}
 }
+
+test "coarsening moves each item to the nearest category that's kept" {
+  seen = tally([("duck", 4), ("mallard", 2), ("teal", 1), ("kittiwake", 5)])
+  expect "{seen.coarsen(["duck", "teal"])}" == "5 bird, 6 duck, 1 teal"
+  expect "{seen.coarsen(["mallard"])}" == "10 bird, 2 mallard"
+  expect "{seen.coarsen([])}" == "12 bird"
+  expect seen.coarsen(birds().categories()) == seen
+  expect seen.coarsen(["duck", "owl"]) fails UnknownCategory { name: "owl" }
+}
+
+test "coarsening to a depth leaves broader items where they are" {
+  expect "{field_count().coarsen_to_depth(0)}" == "9 bird"
+  expect "{field_count().coarsen_to_depth(1)}" == "3 bird, 6 duck"
+  expect field_count().coarsen_to_depth(99) == field_count()
+}

@@ -107,3 +107,10 @@ internal fn Tree.size(self) -> Size { @layout.parents.size }
 
 // The number of each category's parent. The root's entry means nothing.
 internal fn Tree.parents(self) -> [Size] { @layout.parents }
+
+// How many levels each category is below the root.
+internal fn Tree.depths(self) -> List<Int> {
+  var depths: List<Int> = [0]
+  for category in 1..@size() { depths.push(depths[@parents()[category]] + 1) }
+  depths
+}

@@ -46,3 +46,23 @@ test "a sum has the items of both tallies" (shape: Picks, first: Picks, second: 
   (a, b) = (world.items(first), world.items(second))
   world.expect_items(world.tally(a).add(world.tally(b)), a + b)
 }
+
+fn nearest(item: Str, kept: [Text]) -> Text {
+  kept.filter(category => is_in(item, category)).max_by(category => category.size) else "/"
+}
+
+test "coarsening relabels each item" (shape: Picks, picks: Picks, kept_picks: Picks) {
+  world = World(shape)
+  (items, kept) = (world.items(picks), world.items(kept_picks))
+  world.expect_items(world.tally(items).coarsen(kept), items.map(item => nearest(item, kept)))
+}
+
+test "coarsening to a depth cuts each item's path short" (shape: Picks, picks: Picks) {
+  world = World(shape)
+  items = world.items(picks)
+  for depth in 0..=shape.size {
+    kept = world.paths.filter(path => path.count("/") - 1 <= depth)
+    coarse = world.tally(items).coarsen_to_depth(depth)
+    world.expect_items(coarse, items.map(item => nearest(item, kept)))
+  }
+}
