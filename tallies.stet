@@ -133,3 +133,10 @@ fn Tally.keeping(self, is_kept: [Bool]) -> Tally {
 
   Tally.of_counts(@tree, counts)
 }
+
+// Whether this tally could be a more detailed version of `broad`: the same items, each in the
+// category that `broad` gives it or in one inside that. Every tally refines itself.
+pub fn Tally.refines(self, broad: Tally) -> Bool fails DifferentTrees {
+  if @tree != broad.tree { fail DifferentTrees {} }
+  @total() == broad.total() and every at, total in @totals { total >= broad.totals[at] }
+}

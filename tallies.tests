@@ -85,3 +85,21 @@ test "coarsening to a depth leaves broader items where they are" {
   expect "{field_count().coarsen_to_depth(1)}" == "3 bird, 6 duck"
   expect field_count().coarsen_to_depth(99) == field_count()
 }
+
+test "a tally refines another if it only adds detail" {
+  detailed = tally([("mallard", 3), ("teal", 3), ("duck", 1), ("gull", 1), ("bird", 1)])
+  expect detailed.refines(field_count()) and not field_count().refines(detailed)
+  expect field_count().refines(field_count())
+}
+
+test "a tally doesn't refine another if it has an item more or less, or has moved one" {
+  expect not tally([("mallard", 10)]).refines(field_count())
+  expect not tally([("mallard", 8)]).refines(field_count())
+  expect not tally([("mallard", 1), ("teal", 8)]).refines(field_count())
+  expect not tally([("mallard", 5), ("gull", 4)]).refines(field_count())
+}
+
+test "tallies on different trees aren't compared" {
+  (first, second) = mismatched_tallies()
+  expect first.refines(second) fails DifferentTrees {}
+}

@@ -66,3 +66,32 @@ test "coarsening to a depth cuts each item's path short" (shape: Picks, picks: P
     world.expect_items(coarse, items.map(item => nearest(item, kept)))
   }
 }
+
+// Tries every way to pair each detailed item with a broad one that contains it.
+fn can_pair_off(detailed: [Text], broad: [Text]) -> Bool {
+  [item, ..] = detailed else return broad.is_empty()
+  any at, category in broad {
+    is_in(item, category) and can_pair_off(detailed[1..], broad[..at] + broad[at + 1..])
+  }
+}
+
+// Every way to describe this many items, where their order doesn't matter.
+fn descriptions(paths: [Text], size: Int) -> List<List<Text>> {
+  if size == 0 { return [[]] }
+  var found = List<List<Text>>()
+  for at, path in paths {
+    for rest in descriptions(paths[at..], size - 1) { found.push(rest + [path]) }
+  }
+
+  found
+}
+
+test "a tally refines another exactly when their items pair off" (shape: Picks, picks: Picks) {
+  world = World(shape)
+  broad = world.items(picks)
+  for size in max(broad.size - 1, 0)..=broad.size + 1 {
+    for detailed in descriptions(world.paths, size) {
+      expect world.tally(detailed).refines(world.tally(broad)) == can_pair_off(detailed, broad)
+    }
+  }
+}
