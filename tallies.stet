@@ -140,3 +140,51 @@ pub fn Tally.refines(self, broad: Tally) -> Bool fails DifferentTrees {
   if @tree != broad.tree { fail DifferentTrees {} }
   @total() == broad.total() and every at, total in @totals { total >= broad.totals[at] }
 }
+
+// Why two descriptions can't be of the same items. Between them they put at least `needed` items in
+// the category, but one of them has `room` for fewer there. No category inside it has that problem.
+// `needed` can be as large as both totals together, so it may not fit in an Int.
+pub data Conflict { category: Text, needed: i128, room: Count }
+
+Conflict is Shown {
+  fn text(self) -> Text {
+    "\"{@category}\" can't fit: the tallies need {@needed} there, but one only has room for {@room}"
+  }
+}
+
+// Merges two descriptions of the same items, such as two people's counts of one flock. The result
+// has all the detail of both, and no more.
+pub fn Tally.reconcile(self, other: Tally) -> Tally fails DifferentTrees | Conflict {
+  if @tree != other.tree { fail DifferentTrees {} }
+
+  parents = @tree.parents()
+  (own_room, other_room) = (@rooms(), other.rooms())
+  var counts = List<Count>.filled(parents.size, 0)
+  var needed_below = List<i128>.filled(parents.size, 0)
+  for category in reverse 0..parents.size {
+    // Both tallies may be describing the same items here, so this is a maximum and not a sum. But
+    // an item can't be in two subcategories, so what those need does add up.
+    needed = max(needed_below[category], i128(max(@totals[category], other.totals[category])))
+    room = min(own_room[category], other_room[category])
+    if needed > room {
+      fail Conflict { category: @tree.categories()[category], needed, room }
+    }
+
+    counts[category] = Int(needed - needed_below[category])
+    if category > 0 { needed_below[parents[category]] += needed }
+  }
+
+  Tally.of_counts(@tree, counts)
+}
+
+// What `at_most` says of every category, in one pass.
+fn Tally.rooms(self) -> List<Count> {
+  var rooms: List<Count> = [@total()]
+  for category in 1..@tree.size() {
+    parent = @tree.parents()[category]
+    in_siblings = @totals[parent] - @counts[parent] - @totals[category]
+    rooms.push(rooms[parent] - in_siblings)
+  }
+
+  rooms
+}

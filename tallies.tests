@@ -103,3 +103,63 @@ test "tallies on different trees aren't compared" {
   (first, second) = mismatched_tallies()
   expect first.refines(second) fails DifferentTrees {}
 }
+
+test "reconciling takes the detail of each description" {
+  merged = field_count().reconcile(tally([("teal", 3), ("gull", 2), ("bird", 4)]))
+  expect "{merged}" == "1 bird, 1 duck, 2 mallard, 3 teal, 2 gull"
+}
+
+test "what both descriptions say is counted once" {
+  expect field_count().reconcile(field_count()) == field_count()
+  expect field_count().reconcile(tally([("mallard", 2), ("bird", 7)])) == field_count()
+  expect tally([]).reconcile(tally([])) == tally([])
+}
+
+test "a category's only subcategory isn't assumed" {
+  expect "{tally([("gull", 2)]).reconcile(tally([("bird", 2)]))}" == "2 gull"
+}
+
+fn expect_conflict(first: Tally, second: Tally, expected: Conflict) {
+  expect first.reconcile(second) fails Conflict(found) and found == expected
+}
+
+test "a conflict names the most specific category that can't fit" {
+  gulls = tally([("gull", 4), ("bird", 5)])
+  expect_conflict(field_count(), gulls, Conflict { category: "gull", needed: 4, room: 3 })
+
+  teal = tally([("teal", 8), ("bird", 1)])
+  expect_conflict(field_count(), teal, Conflict { category: "teal", needed: 8, room: 7 })
+}
+
+test "subcategories that each fit may not fit together" {
+  links: List<(Text, Text)> = ["eider", "mallard", "teal", "wigeon"].map(name => (name, "duck"))
+  ducks = Tree.new("duck", links)
+  n = each(1, most_items / 3)
+  first = Tally.new(ducks, [("eider", n), ("mallard", n), ("duck", n)])
+  second = Tally.new(ducks, [("teal", n), ("wigeon", n), ("duck", n)])
+  expect_conflict(first, second, Conflict { category: "duck", needed: 4 * i128(n), room: 3 * n })
+}
+
+test "descriptions with different totals conflict" {
+  ten = tally([("bird", 10)])
+  expect_conflict(field_count(), ten, Conflict { category: "bird", needed: 10, room: 9 })
+  expect_conflict(tally([]), tally([("teal", 1)]), Conflict {
+    category: "teal",
+    needed: 1,
+    room: 0,
+  })
+}
+
+test "the largest tallies are reconciled without overflow" {
+  expect tally([("bird", most_items)]).reconcile(tally([("teal", most_items)]))
+    == tally([("teal", most_items)])
+
+  half = most_items / 2
+  first = tally([("mallard", half), ("bird", half + 1)])
+  expect first.reconcile(tally([("teal", half + 1), ("bird", half)])).at_least("duck") == most_items
+}
+
+test "tallies on different trees aren't reconciled" {
+  (first, second) = mismatched_tallies()
+  expect first.reconcile(second) fails DifferentTrees {}
+}

@@ -1,6 +1,6 @@
 // Compares the package with a slow model, which handles one item at a time. The model names each
 // category by its path, such as "/1/3/", and describes some items by a list with one path for each.
-import tallies { Tally, Tree }
+import tallies { Conflict, Tally, Tree }
 
 type Pick = Int where 0 <= it < 60
 type Picks = List<Pick> where it.size <= 5
@@ -94,4 +94,90 @@ test "a tally refines another exactly when their items pair off" (shape: Picks, 
       expect world.tally(detailed).refines(world.tally(broad)) == can_pair_off(detailed, broad)
     }
   }
+}
+
+fn items_of(tally: Tally) -> List<Text> {
+  tally.entries().flat_map(((category, count)) => List<Text>.filled(count, category))
+}
+
+// The fewest items that a category can have, if it has all that each description puts in it.
+fn fewest_needed(a: [Text], b: [Text], category: Str) -> Int {
+  inside = a.filter(item => is_in(item, category))
+  others = b.filter(item => is_in(item, category))
+  inside.size + others.size - most_shared(inside, others)
+}
+
+// Tries every way to take an item from each list for the same item.
+fn most_shared(a: [Text], b: [Text]) -> Int {
+  [item, ..] = a else return 0
+  var most = most_shared(a[1..], b)
+  for at, other in b {
+    if is_in(item, other) or is_in(other, item) {
+      most = max(most, 1 + most_shared(a[1..], b[..at] + b[at + 1..]))
+    }
+  }
+
+  most
+}
+
+fn World.check_reconcile(self, a: [Text], b: [Text]) {
+  possible =
+    descriptions(@paths, a.size).filter(items => can_pair_off(items, a) and can_pair_off(items, b))
+
+  merged = @tally(a).reconcile(@tally(b)) catch Conflict(conflict) {
+    expect possible.is_empty()
+    expect conflict.needed == fewest_needed(a, b, conflict.category)
+    expect conflict.room == min(room_in(a, conflict.category), room_in(b, conflict.category))
+    for path in @paths.filter(path => is_in(path, conflict.category)) {
+      fits = fewest_needed(a, b, path) <= min(room_in(a, path), room_in(b, path))
+      expect fits == (path != conflict.category)
+    }
+
+    expect @tally(b).reconcile(@tally(a)) fails Conflict(swapped) and swapped == conflict
+    return
+  }
+
+  items = items_of(merged)
+  @expect_items(merged, items)
+  expect can_pair_off(items, a) and can_pair_off(items, b)
+  expect possible.all(truth => can_pair_off(truth, items))
+  expect @tally(b).reconcile(@tally(a)) == merged
+}
+
+test "reconciling is right for every tree of four categories, and up to three items" {
+  world = World([0, each(0..2), each(0..3)])
+  var all = List<List<Text>>()
+  for size in 0..=3 { all.append(descriptions(world.paths, size)) }
+  for a in all {
+    for b in all { world.check_reconcile(a, b) }
+  }
+}
+
+test "reconciling is right for larger tallies" (shape: Picks, first: Picks, second: Picks) {
+  world = World(shape)
+  var a = world.items(first), b = world.items(second)
+  world.check_reconcile(a, b)
+
+  // Equal totals are far likelier to merge.
+  a.grow_to(b.size, "/")
+  b.grow_to(a.size, "/")
+  world.check_reconcile(a, b)
+}
+
+fn World.merge_all(self, all: [List<Text>]) -> Tally? {
+  var merged = @tally(all[0])
+  for items in all[1..] {
+    merged = (merged.reconcile(@tally(items)) catch Conflict(_) { return none })
+  }
+
+  merged
+}
+
+test "three descriptions merge alike in any order" (shape: Picks, picks: [Picks; 3]) {
+  world = World(shape)
+  var all = picks.map(each => world.items(each))
+  for edit items in all { items.grow_to(8, "/") }
+  merged = world.merge_all(all)
+  expect world.merge_all([all[1], all[2], all[0]]) == merged
+  expect world.merge_all([all[2], all[0], all[1]]) == merged
 }
