@@ -104,7 +104,7 @@ DifferentTrees is Shown {
 
 // Pools two tallies of different items, such as the counts from two lakes.
 pub fn Tally.add(self, other: Tally) -> Tally fails DifferentTrees | TooManyItems {
-  if @tree != other.tree { fail DifferentTrees {} }
+  if not @tree.matches(other.tree) { fail DifferentTrees {} }
   if other.total() > Int.max_value() - @total() { fail TooManyItems {} }
   Tally.of_counts(@tree, List.filled_by(@tree.size(), at => @counts[at] + other.counts[at]))
 }
@@ -137,7 +137,7 @@ fn Tally.keeping(self, is_kept: [Bool]) -> Tally {
 // Whether this tally could be a more detailed version of `broad`: the same items, each in the
 // category that `broad` gives it or in one inside that. Every tally refines itself.
 pub fn Tally.refines(self, broad: Tally) -> Bool fails DifferentTrees {
-  if @tree != broad.tree { fail DifferentTrees {} }
+  if not @tree.matches(broad.tree) { fail DifferentTrees {} }
   @total() == broad.total() and every at, total in @totals { total >= broad.totals[at] }
 }
 
@@ -155,7 +155,7 @@ Conflict is Shown {
 // Merges two descriptions of the same items, such as two people's counts of one flock. The result
 // has all the detail of both, and no more.
 pub fn Tally.reconcile(self, other: Tally) -> Tally fails DifferentTrees | Conflict {
-  if @tree != other.tree { fail DifferentTrees {} }
+  if not @tree.matches(other.tree) { fail DifferentTrees {} }
 
   parents = @tree.parents()
   (own_room, other_room) = (@rooms(), other.rooms())

@@ -114,3 +114,8 @@ internal fn Tree.depths(self) -> List<Int> {
   for category in 1..@size() { depths.push(depths[@parents()[category]] + 1) }
   depths
 }
+
+// The same as `==`, but much faster, since it leaves out the index of names.
+internal fn Tree.matches(self, other: Tree) -> Bool {
+  @parents() == other.parents() and @categories() == other.categories()
+}

@@ -1,0 +1,41 @@
+// Runs every operation on trees of a million categories, which are as wide, as deep and as bushy as
+// they can be. Recursion would overflow the stack here, and quadratic work wouldn't finish.
+import tallies { Tally, Tree }
+
+const size = 1_000_000
+
+fn check(holds: Bool, what: Str) {
+  if not holds { panic("wrong answer from {what}") }
+}
+
+fn run(shape: Str, parent_of: fn(Int) -> Int) {
+  start = Clock.monotonic()
+
+  // Each child's link comes before its parent's.
+  var links = List<(Text, Text)>(), entries = List<(Text, Int)>()
+  for n in reverse 1..size {
+    links.push(("{n}", "{parent_of(n)}"))
+    entries.push(("{n}", 1))
+  }
+
+  tree = Tree.new("0", links)
+  detailed = Tally.new(tree, entries)
+  built = Clock.monotonic()
+
+  check(detailed.add(detailed).total() == 2 * (size - 1), "add")
+
+  broad = detailed.coarsen_to_depth(0)
+  check(broad.at_most("{size - 1}") == size - 1, "at_most")
+  check(detailed.refines(broad) and not broad.refines(detailed), "refines")
+
+  coarse = detailed.coarsen(tree.categories()[..size / 2])
+  check(coarse.reconcile(detailed) == detailed, "reconcile")
+  check(detailed.entries().size == size - 1, "entries")
+  Console.print("{shape}: built in {built - start}, and used in {Clock.monotonic() - built}")
+}
+
+fn main() {
+  run("wide", _ => 0)
+  run("deep", n => n - 1)
+  run("bushy", n => n / 2)
+}
