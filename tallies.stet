@@ -2,6 +2,8 @@
 
 pub module
 
+import ./meaning { are_counts, total_in }
+import ./proofs/totals { children_total, root_total_is_sum, sums_add, total_splits }
 import ./tree as trees
 
 pub type Tree = trees.Tree
@@ -13,6 +15,9 @@ pub type Count = Int where it >= 0
 // Both lists are indexed by a category's number. `counts` has the items that are known by exactly
 // that category, and `totals` also has those in its subcategories, at any depth.
 pub type Tally { pub readonly tree: Tree, counts: List<Count>, totals: List<Count> }
+  claim @counts.size == @tree.size() and @totals.size == @tree.size()
+  claim every category, total in @totals { total == total_in(@tree.parents(), @counts, category) }
+  claim @totals[0] == @counts.sum()
 
 Tally is Equal
 
@@ -42,8 +47,13 @@ TooManyItems is Shown {
 // specific category that it's known by. Entries for the same category add up.
 pub fn Tally.new(tree: Tree, entries: [(Text, Int)]) -> Tally
     fails UnknownCategory | NegativeCount | TooManyItems {
+  claim if succeeds { result.total() == entries.sum(entry => entry.1) }
+
   var counts = List<Count>.filled(tree.size(), 0), total = 0
-  for (category, count) in entries {
+  for at, (category, count) in entries {
+    invariant counts.size == tree.size() and counts.sum() == total
+    invariant total == entries[..at].sum(entry => entry.1)
+
     number = tree.number(category)
     if count < 0 { fail NegativeCount { category, count } }
     total = total.checked_add(count) else fail TooManyItems {}
@@ -54,9 +64,26 @@ pub fn Tally.new(tree: Tree, entries: [(Text, Int)]) -> Tally
 }
 
 fn Tally.of_counts(tree: Tree, take counts: List<Count>) -> Tally {
+  proved require counts.size == tree.size()
+  claim identical(result.tree, tree) and result.counts == old counts
+
   parents = tree.parents()
   var totals = copy counts
-  for category in reverse 1..parents.size { totals[parents[category]] += totals[category] }
+  for category in reverse 1..parents.size {
+    invariant totals.size == counts.size
+    invariant every each, total in totals {
+      total == counts[each] + children_total(parents, counts, each, category)
+    }
+
+    proof total_splits(parents, counts, category, category + 1)
+    totals[parents[category]] += totals[category]
+  }
+
+  prove every each in 0..totals.size { totals[each] == total_in(parents, counts, each) } by {
+    total_splits(parents, counts, each, 1)
+  }
+
+  proof root_total_is_sum(parents, counts)
   Tally { tree, counts, totals }
 }
 
@@ -104,9 +131,18 @@ DifferentTrees is Shown {
 
 // Pools two tallies of different items, such as the counts from two lakes.
 pub fn Tally.add(self, other: Tally) -> Tally fails DifferentTrees | TooManyItems {
+  claim succeeds == (@tree.matches(other.tree) and @total() + other.total() <= Int.max_value())
+  claim if succeeds {
+    identical(result.tree, @tree)
+      and result.total() == @total() + other.total()
+      and every at, count in result.counts { count == @counts[at] + other.counts[at] }
+  }
+
   if not @tree.matches(other.tree) { fail DifferentTrees {} }
   if other.total() > Int.max_value() - @total() { fail TooManyItems {} }
-  Tally.of_counts(@tree, List.filled_by(@tree.size(), at => @counts[at] + other.counts[at]))
+  counts: List<Count> = List.filled_by(@tree.size(), at => @counts[at] + other.counts[at])
+  proof sums_add(@counts, other.counts, counts)
+  Tally.of_counts(@tree, counts)
 }
 
 // Keeps only these categories and the root. Each item moves to the nearest one that contains it.

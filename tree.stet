@@ -1,5 +1,7 @@
 // A tree of named categories, which the rest of the package refers to by number.
 
+import ./meaning { is_tree }
+
 // Category 0 is the root, and every other category comes after its parent. So a forward loop meets
 // parents first, a backward loop meets children first, and nothing has to recurse.
 pub type Tree { layout: Frozen<Layout> }
@@ -7,6 +9,8 @@ pub type Tree { layout: Frozen<Layout> }
 Tree is Equal
 
 type Layout { names: List<Text>, numbers: Map<Text, Size>, parents: List<Size> }
+  claim is_tree(@parents) and @names.size == @parents.size
+  claim every name, number in @numbers { @names.get(number) == name }
 
 Layout is Equal
 
@@ -63,9 +67,18 @@ fn lay_out(root: Str, parent_of: Map<Text, Text>) -> Layout {
   var names = List<Text>(), numbers = Map<Text, Size>(), parents = List<Size>()
   var waiting: List<(Text, Size)> = [(root, 0)]
   while waiting.pop() is some((name, parent)) {
+    invariant names.size == parents.size
+    invariant if names.is_empty() { waiting.size == 1 } else { is_tree(parents) }
+    invariant names.is_empty() or every entry in waiting { entry.1 < names.size }
+    invariant every known, at in numbers { names.get(at) == known }
+
     number = names.size
     if children_of.swap_remove(name) is some(children) {
-      for child in children.sorted().reversed() { waiting.push((child, number)) }
+      for child in children.sorted().reversed() {
+        invariant every entry in waiting { entry.1 <= number }
+
+        waiting.push((child, number))
+      }
     }
 
     numbers[name] = number

@@ -1,0 +1,108 @@
+// Lemmas on how a category's total relates to its counts, and to its children's totals.
+import ../meaning { are_counts, is_inside, is_tree, total_in }
+
+// The sum of the totals of a category's children, leaving out those numbered below `from`.
+pub spec fn children_total(parents: [Int], counts: [Int], category: Int, from: Int) -> Int {
+  decreases parents.size - from
+
+  if from < 1 or from >= parents.size { return 0 }
+  children_total(parents, counts, category, from + 1)
+    + if parents[from] == category { total_in(parents, counts, from) } else { 0 }
+}
+
+// The child of `outer` that `inner` is inside, or 0 if there isn't one.
+spec fn child_toward(parents: [Int], inner: Int, outer: Int) -> Int {
+  decreases inner
+  claim result == 0 or (0 <= outer < result <= inner and result < parents.size)
+
+  if not (0 < inner < parents.size and 0 <= parents[inner] < inner) { return 0 }
+  if parents[inner] == outer { inner } else { child_toward(parents, parents[inner], outer) }
+}
+
+proof fn is_in_some_child(parents: [Int], inner: Int, outer: Int) {
+  require is_tree(parents), 0 <= inner < parents.size
+  decreases inner
+  claim (child_toward(parents, inner, outer) > 0)
+    == (inner != outer and is_inside(parents, inner, outer))
+
+  if inner > 0 { is_in_some_child(parents, parents[inner], outer) }
+}
+
+proof fn is_in_one_child(parents: [Int], inner: Int, outer: Int, child: Int) {
+  require is_tree(parents), 0 <= inner < parents.size, 0 < child < parents.size
+  decreases inner
+  claim (child_toward(parents, inner, outer) == child)
+    == (parents[child] == outer and is_inside(parents, inner, child))
+
+  if inner > 0 { is_in_one_child(parents, parents[inner], outer, child) }
+}
+
+proof fn last_count_is_in_one_child(parents: [Int], counts: [Int], category: Int, from: Int) {
+  require is_tree(parents), 0 < counts.size <= parents.size, from >= 1
+  decreases parents.size - from
+  claim children_total(parents, counts, category, from)
+    == children_total(parents, counts[..counts.size - 1], category, from)
+      + if child_toward(parents, counts.size - 1, category) >= from {
+        counts[counts.size - 1]
+      } else {
+        0
+      }
+
+  if from < parents.size {
+    last_count_is_in_one_child(parents, counts, category, from + 1)
+    is_in_one_child(parents, counts.size - 1, category, from)
+  }
+}
+
+proof fn no_counts_no_children_total(parents: [Int], counts: [Int], category: Int, from: Int) {
+  require counts.size == 0
+  decreases parents.size - from
+  claim children_total(parents, counts, category, from) == 0
+
+  if from < parents.size {
+    no_counts_no_children_total(parents, counts, category, from + 1)
+  }
+}
+
+// A category's total is its own count plus its children's totals.
+pub proof fn total_splits(parents: [Int], counts: [Int], category: Int, from: Int) {
+  require is_tree(parents), counts.size <= parents.size, 1 <= from <= category + 1
+  claim total_in(parents, counts, category)
+    == (counts.get(category) else 0) + children_total(parents, counts, category, from)
+
+  if counts.size == 0 {
+    no_counts_no_children_total(parents, counts, category, from)
+  } else {
+    total_splits(parents, counts[..counts.size - 1], category, from)
+    last_count_is_in_one_child(parents, counts, category, from)
+    is_in_some_child(parents, counts.size - 1, category)
+  }
+}
+
+pub proof fn root_holds(parents: [Int], category: Int) {
+  require is_tree(parents), 0 <= category < parents.size
+  decreases category
+  claim is_inside(parents, category, 0)
+
+  if category > 0 { root_holds(parents, parents[category]) }
+}
+
+pub proof fn root_total_is_sum(parents: [Int], counts: [Int]) {
+  require is_tree(parents), counts.size <= parents.size
+  claim total_in(parents, counts, 0) == counts.sum()
+
+  if counts.size > 0 {
+    root_total_is_sum(parents, counts[..counts.size - 1])
+    root_holds(parents, counts.size - 1)
+  }
+}
+
+pub proof fn sums_add(a: [Int], b: [Int], both: [Int]) {
+  require a.size == both.size, b.size == both.size
+  require every at in 0..both.size { both[at] == a[at] + b[at] }
+  claim both.sum() == a.sum() + b.sum()
+
+  if both.size > 0 {
+    sums_add(a[..a.size - 1], b[..b.size - 1], both[..both.size - 1])
+  }
+}
