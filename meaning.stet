@@ -27,3 +27,28 @@ pub spec fn total_in(parents: [Int], counts: [Int], category: Int) -> Int {
   total_in(parents, counts[..last], category)
     + if is_inside(parents, last, category) { counts[last] } else { 0 }
 }
+
+// One item, with the category that each of two descriptions gives it.
+pub spec data Item { detailed: Int, broad: Int }
+pub spec data Pairing { items: List<Item> }
+
+// Whether both lists of counts describe exactly these items, and no item's categories disagree.
+pub spec fn pairs_off(parents: [Int], detailed: [Int], broad: [Int], items: [Item]) -> Bool {
+  (every item in items {
+    0 <= item.broad
+      and item.detailed < parents.size
+      and is_inside(parents, item.detailed, item.broad)
+  })
+    and (every at, count in detailed { count == items.count(item => item.detailed == at) })
+    and (every at, count in broad { count == items.count(item => item.broad == at) })
+}
+
+// Whether `detailed` could be the very items that `broad` describes, each known at least as well.
+pub spec fn could_detail(parents: [Int], detailed: [Int], broad: [Int]) -> Bool {
+  any pairing: Pairing { pairs_off(parents, detailed, broad, pairing.items) }
+}
+
+// Whether every category has at least as many items by `more` as by `fewer`.
+pub spec fn covers(parents: [Int], more: [Int], fewer: [Int]) -> Bool {
+  every at in 0..parents.size { total_in(parents, more, at) >= total_in(parents, fewer, at) }
+}

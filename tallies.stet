@@ -2,7 +2,8 @@
 
 pub module
 
-import ./meaning { are_counts, total_in }
+import ./meaning { could_detail, total_in }
+import ./proofs/pairing { totals_decide }
 import ./proofs/totals { children_total, root_total_is_sum, sums_add, total_splits }
 import ./tree as trees
 
@@ -170,10 +171,19 @@ fn Tally.keeping(self, is_kept: [Bool]) -> Tally {
   Tally.of_counts(@tree, counts)
 }
 
+// Whether this tally's items can be paired off with `broad`'s, each with one that contains it.
+spec fn Tally.could_be_items_of(self, broad: Tally) -> Bool {
+  @tree.matches(broad.tree) and could_detail(@tree.parents(), @counts, broad.counts)
+}
+
 // Whether this tally could be a more detailed version of `broad`: the same items, each in the
 // category that `broad` gives it or in one inside that. Every tally refines itself.
 pub fn Tally.refines(self, broad: Tally) -> Bool fails DifferentTrees {
+  claim succeeds == @tree.matches(broad.tree)
+  claim if succeeds { result == @could_be_items_of(broad) }
+
   if not @tree.matches(broad.tree) { fail DifferentTrees {} }
+  proof totals_decide(@tree.parents(), @counts, broad.counts)
   @total() == broad.total() and every at, total in @totals { total >= broad.totals[at] }
 }
 

@@ -106,3 +106,35 @@ pub proof fn sums_add(a: [Int], b: [Int], both: [Int]) {
     sums_add(a[..a.size - 1], b[..b.size - 1], both[..both.size - 1])
   }
 }
+
+pub proof fn total_is_in_range(parents: [Int], counts: [Int], category: Int) {
+  require every count in counts { count >= 0 }
+  claim 0 <= total_in(parents, counts, category) <= counts.sum()
+
+  if counts.size > 0 {
+    total_is_in_range(parents, counts[..counts.size - 1], category)
+  }
+}
+
+// Changing one count changes the totals of just the categories that it's inside.
+pub proof fn one_count_changes(
+  parents: [Int],
+  before: [Int],
+  after: [Int],
+  at: Int,
+  category: Int,
+) {
+  require after.size == before.size, at >= 0
+  require every other in 0..before.size { other == at or after[other] == before[other] }
+  claim total_in(parents, after, category)
+    == total_in(parents, before, category)
+      + if at < before.size and is_inside(parents, at, category) {
+        after[at] - before[at]
+      } else {
+        0
+      }
+
+  if before.size > 0 {
+    one_count_changes(parents, before[..before.size - 1], after[..after.size - 1], at, category)
+  }
+}
