@@ -20,6 +20,13 @@ pub spec fn is_inside(parents: [Int], inner: Int, outer: Int) -> Bool {
     and is_inside(parents, parents[inner], outer)
 }
 
+pub spec fn depth_of(parents: [Int], category: Int) -> Int {
+  decreases category
+
+  if not (0 < category < parents.size and 0 <= parents[category] < category) { return 0 }
+  depth_of(parents, parents[category]) + 1
+}
+
 // How many items are in a category, including its subcategories.
 pub spec fn total_in(parents: [Int], counts: [Int], category: Int) -> Int {
   if counts.size == 0 { return 0 }

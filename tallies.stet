@@ -2,9 +2,11 @@
 
 pub module
 
-import ./meaning { could_detail, total_in }
+import ./meaning { could_detail, covers, depth_of, total_in }
 import ./proofs/pairing { totals_decide }
-import ./proofs/totals { children_total, root_total_is_sum, sums_add, total_splits }
+import ./proofs/totals {
+  children_total, only_its_total_falls, root_total_is_sum, sums_add, total_splits,
+}
 import ./tree as trees
 
 pub type Tree = trees.Tree
@@ -148,26 +150,72 @@ pub fn Tally.add(self, other: Tally) -> Tally fails DifferentTrees | TooManyItem
 
 // Keeps only these categories and the root. Each item moves to the nearest one that contains it.
 pub fn Tally.coarsen(self, categories: [Text]) -> Tally fails UnknownCategory {
+  claim succeeds == categories.all(category => @tree.has(category))
+  claim if succeeds { @could_be_items_of(result) and result.total() == @total() }
+  claim if succeeds {
+    every at in 1..@tree.size() {
+      if @tree.is_among(at, categories) {
+        result.totals[at] == @totals[at]
+      } else {
+        result.counts[at] == 0
+      }
+    }
+  }
+
   var is_kept = List.filled(@tree.size(), false)
-  for category in categories { is_kept[@tree.number(category)] = true }
+  for done, category in categories {
+    invariant is_kept.size == @tree.size()
+    invariant every each in categories[..done] { @tree.has(each) }
+    invariant every at, kept in is_kept { kept == @tree.is_among(at, categories[..done]) }
+
+    is_kept[@tree.number(category)] = true
+  }
+
   @keeping(is_kept)
 }
 
 // Keeps only the categories that are at most `depth` levels below the root.
 pub fn Tally.coarsen_to_depth(self, depth: Size) -> Tally {
+  claim @could_be_items_of(result) and result.total() == @total()
+  claim every at in 1..@tree.size() {
+    if depth_of(@tree.parents(), at) <= depth {
+      result.totals[at] == @totals[at]
+    } else {
+      result.counts[at] == 0
+    }
+  }
+
   @keeping(@tree.depths().map(each => each <= depth))
 }
 
 fn Tally.keeping(self, is_kept: [Bool]) -> Tally {
+  proved require is_kept.size == @tree.size()
+  claim identical(result.tree, @tree)
+  claim @could_be_items_of(result) and result.total() == @total()
+  claim every at in 1..@tree.size() {
+    if is_kept[at] { result.totals[at] == @totals[at] } else { result.counts[at] == 0 }
+  }
+
   parents = @tree.parents()
   var counts = copy @counts
   for category in reverse 1..parents.size {
+    invariant counts.size == parents.size and counts.sum() == @total()
+    invariant covers(parents, @counts, counts)
+    invariant every at in 0..parents.size {
+      if is_kept[at] { total_in(parents, counts, at) == @totals[at] }
+    }
+
+    invariant every at in category..parents.size { is_kept[at] or counts[at] == 0 }
+
     if not is_kept[category] {
+      spec before = counts
       counts[parents[category]] += counts[category]
       counts[category] = 0
+      proof only_its_total_falls(parents, before, counts, category)
     }
   }
 
+  proof totals_decide(parents, @counts, counts)
   Tally.of_counts(@tree, counts)
 }
 

@@ -1,6 +1,6 @@
 // A tree of named categories, which the rest of the package refers to by number.
 
-import ./meaning { is_tree }
+import ./meaning { depth_of, is_tree }
 
 // Category 0 is the root, and every other category comes after its parent. So a forward loop meets
 // parents first, a backward loop meets children first, and nothing has to recurse.
@@ -116,6 +116,11 @@ internal fn Tree.number(self, category: Str) -> Size fails UnknownCategory {
   @layout.numbers.get(category) else fail UnknownCategory { name: category }
 }
 
+// Whether one of these names is that of the category with this number.
+internal spec fn Tree.is_among(self, number: Int, names: [Text]) -> Bool {
+  any name in names { @layout.numbers.get(name) is some(found) and found == number }
+}
+
 internal fn Tree.size(self) -> Size { @layout.parents.size }
 
 // The number of each category's parent. The root's entry means nothing.
@@ -123,8 +128,16 @@ internal fn Tree.parents(self) -> [Size] { @layout.parents }
 
 // How many levels each category is below the root.
 internal fn Tree.depths(self) -> List<Int> {
+  claim result.size == @size() and every at, depth in result { depth == depth_of(@parents(), at) }
+
   var depths: List<Int> = [0]
-  for category in 1..@size() { depths.push(depths[@parents()[category]] + 1) }
+  for category in 1..@size() {
+    invariant depths.size == category
+    invariant every at, depth in depths { depth == depth_of(@parents(), at) }
+
+    depths.push(depths[@parents()[category]] + 1)
+  }
+
   depths
 }
 

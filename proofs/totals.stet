@@ -138,3 +138,25 @@ pub proof fn one_count_changes(
     one_count_changes(parents, before[..before.size - 1], after[..after.size - 1], at, category)
   }
 }
+
+// Moving a category's own count up to its parent changes no other category's total.
+pub proof fn only_its_total_falls(parents: [Int], before: [Int], after: [Int], moved: Int) {
+  require is_tree(parents), before.size == parents.size, 0 < moved < parents.size
+  require after
+    == before
+      .with_item_at(parents[moved], before[parents[moved]] + before[moved])
+      .with_item_at(moved, 0)
+  claim every at in 0..parents.size {
+    total_in(parents, after, at)
+      == total_in(parents, before, at) - if at == moved { before[moved] } else { 0 }
+  }
+
+  between = before.with_item_at(moved, 0)
+  prove every at in 0..parents.size {
+    total_in(parents, after, at)
+      == total_in(parents, before, at) - if at == moved { before[moved] } else { 0 }
+  } by {
+    one_count_changes(parents, before, between, moved, at)
+    one_count_changes(parents, between, after, parents[moved], at)
+  }
+}
