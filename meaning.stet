@@ -59,3 +59,14 @@ pub spec fn could_detail(parents: [Int], detailed: [Int], broad: [Int]) -> Bool 
 pub spec fn covers(parents: [Int], more: [Int], fewer: [Int]) -> Bool {
   every at in 0..parents.size { total_in(parents, more, at) >= total_in(parents, fewer, at) }
 }
+
+pub spec data Description { counts: List<Int> }
+
+// Whether no more than `limit` of these items can be in the category, whatever they really are.
+pub spec fn allows_at_most(parents: [Int], counts: [Int], category: Int, limit: Int) -> Bool {
+  every truth: Description {
+    if are_counts(parents, truth.counts) and could_detail(parents, truth.counts, counts) {
+      total_in(parents, truth.counts, category) <= limit
+    }
+  }
+}

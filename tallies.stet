@@ -2,8 +2,9 @@
 
 pub module
 
-import ./meaning { could_detail, covers, depth_of, total_in }
+import ./meaning { allows_at_most, could_detail, covers, depth_of, total_in }
 import ./proofs/pairing { totals_decide }
+import ./proofs/room { count_above, room_in, room_is_a_limit }
 import ./proofs/totals {
   children_total, only_its_total_falls, root_total_is_sum, sums_add, total_splits,
 }
@@ -105,9 +106,18 @@ pub fn Tally.at_least(self, category: Str) -> Count fails UnknownCategory {
 // The number of items that could be in this category. That also has those that are known only by a
 // broader one.
 pub fn Tally.at_most(self, category: Str) -> Count fails UnknownCategory {
+  claim succeeds == @tree.has(category)
+  claim if succeeds {
+    allows_at_most(@tree.parents(), @counts, @tree.number(category), result)
+  }
+
   var at = @tree.number(category)
   var most = @totals[at]
+  spec room = room_in(@tree.parents(), @counts, at)
+  proof room_is_a_limit(@tree.parents(), @counts, at)
   while at > 0 {
+    invariant at < @tree.size() and most + count_above(@tree.parents(), @counts, at) == room
+
     at = @tree.parents()[at]
     most += @counts[at]
   }
@@ -273,8 +283,14 @@ pub fn Tally.reconcile(self, other: Tally) -> Tally fails DifferentTrees | Confl
 
 // What `at_most` says of every category, in one pass.
 fn Tally.rooms(self) -> List<Count> {
+  claim result.size == @tree.size()
+  claim every at, room in result { room == room_in(@tree.parents(), @counts, at) }
+
   var rooms: List<Count> = [@total()]
   for category in 1..@tree.size() {
+    invariant rooms.size == category
+    invariant every at, room in rooms { room == room_in(@tree.parents(), @counts, at) }
+
     parent = @tree.parents()[category]
     in_siblings = @totals[parent] - @counts[parent] - @totals[category]
     rooms.push(rooms[parent] - in_siblings)

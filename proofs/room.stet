@@ -1,0 +1,64 @@
+// Lemmas on the most items that a description lets a category have.
+import ../meaning {
+  Description, allows_at_most, are_counts, could_detail, covers, is_tree, total_in,
+}
+import ./pairing { totals_decide }
+import ./totals { children_total, root_total_is_sum, total_splits }
+
+// The items that are known only by a category that's broader than this one.
+pub spec fn count_above(parents: [Int], counts: [Int], category: Int) -> Int {
+  decreases category
+
+  if not (0 < category < parents.size and 0 <= parents[category] < category) { return 0 }
+  (counts.get(parents[category]) else 0) + count_above(parents, counts, parents[category])
+}
+
+pub spec fn room_in(parents: [Int], counts: [Int], category: Int) -> Int {
+  total_in(parents, counts, category) + count_above(parents, counts, category)
+}
+
+pub proof fn room_is_a_limit(parents: [Int], counts: [Int], category: Int) {
+  require is_tree(parents), are_counts(parents, counts), 0 <= category < parents.size
+  claim allows_at_most(parents, counts, category, room_in(parents, counts, category))
+
+  prove every truth: Description {
+    if are_counts(parents, truth.counts) and could_detail(parents, truth.counts, counts) {
+      total_in(parents, truth.counts, category) <= room_in(parents, counts, category)
+    }
+  } by {
+    totals_decide(parents, truth.counts, counts)
+    detail_stays_in_room(parents, truth.counts, counts, category)
+  }
+}
+
+pub proof fn detail_stays_in_room(parents: [Int], detailed: [Int], broad: [Int], category: Int) {
+  require is_tree(parents), are_counts(parents, detailed), are_counts(parents, broad)
+  require detailed.sum() == broad.sum(), covers(parents, detailed, broad)
+  require 0 <= category < parents.size
+  decreases category
+  claim total_in(parents, detailed, category) <= room_in(parents, broad, category)
+
+  if category == 0 {
+    root_total_is_sum(parents, detailed)
+    root_total_is_sum(parents, broad)
+  } else {
+    detail_stays_in_room(parents, detailed, broad, parents[category])
+    total_splits(parents, detailed, parents[category], 1)
+    total_splits(parents, broad, parents[category], 1)
+    siblings_cover(parents, detailed, broad, category, 1)
+  }
+}
+
+proof fn siblings_cover(parents: [Int], more: [Int], fewer: [Int], child: Int, from: Int) {
+  require covers(parents, more, fewer), 0 < child < parents.size, from >= 1
+  decreases parents.size - from
+  claim children_total(parents, more, parents[child], from)
+      - children_total(parents, fewer, parents[child], from)
+    >= if from <= child {
+      total_in(parents, more, child) - total_in(parents, fewer, child)
+    } else {
+      0
+    }
+
+  if from < parents.size { siblings_cover(parents, more, fewer, child, from + 1) }
+}
