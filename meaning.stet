@@ -70,3 +70,15 @@ pub spec fn allows_at_most(parents: [Int], counts: [Int], category: Int, limit: 
     }
   }
 }
+
+// Whether any description that has all that `a` and `b` put in each category has at least `least`
+// items in this one. It may have any total, so there always is such a description.
+pub spec fn need_at_least(parents: [Int], a: [Int], b: [Int], category: Int, least: Int) -> Bool {
+  every both: Description {
+    if are_counts(parents, both.counts)
+        and covers(parents, both.counts, a)
+        and covers(parents, both.counts, b) {
+      total_in(parents, both.counts, category) >= least
+    }
+  }
+}

@@ -2,7 +2,11 @@
 
 pub module
 
-import ./meaning { allows_at_most, could_detail, covers, depth_of, total_in }
+import ./meaning { allows_at_most, could_detail, covers, depth_of, need_at_least, total_in }
+import ./proofs/merging {
+  children_need, merge_details_both, merge_is_broadest, need_in, need_is_a_minimum, own_need,
+  shared_items_fit,
+}
 import ./proofs/pairing { totals_decide }
 import ./proofs/room { count_above, room_in, room_is_a_limit }
 import ./proofs/totals {
@@ -256,9 +260,39 @@ Conflict is Shown {
   }
 }
 
+// Whether the conflict's numbers are true of the category with this number, and rule out a merge.
+spec fn Conflict.is_real(self, a: Tally, b: Tally, at: Int) -> Bool {
+  parents = a.tree.parents()
+  a.tree.categories().get(at) == @category
+    and @needed > @room
+    and need_at_least(parents, a.counts, b.counts, at, @needed)
+    and (allows_at_most(parents, a.counts, at, @room)
+      or allows_at_most(parents, b.counts, at, @room))
+}
+
 // Merges two descriptions of the same items, such as two people's counts of one flock. The result
 // has all the detail of both, and no more.
 pub fn Tally.reconcile(self, other: Tally) -> Tally fails DifferentTrees | Conflict {
+  claim (fails DifferentTrees) == not @tree.matches(other.tree)
+  claim if succeeds {
+    result.total() == @total() and result.total() == other.total()
+  }
+
+  claim if succeeds {
+    result.could_be_items_of(self) and result.could_be_items_of(other)
+  }
+
+  // If any items could satisfy both, they're merged, and those items satisfy the result too.
+  claim every truth: Tally {
+    if truth.could_be_items_of(self) and truth.could_be_items_of(other) {
+      succeeds and truth.could_be_items_of(result)
+    }
+  }
+
+  claim if fails Conflict(conflict) {
+    any at in 0..@tree.size() { conflict.is_real(self, other, at) }
+  }
+
   if not @tree.matches(other.tree) { fail DifferentTrees {} }
 
   parents = @tree.parents()
@@ -266,16 +300,46 @@ pub fn Tally.reconcile(self, other: Tally) -> Tally fails DifferentTrees | Confl
   var counts = List<Count>.filled(parents.size, 0)
   var needed_below = List<i128>.filled(parents.size, 0)
   for category in reverse 0..parents.size {
+    invariant counts.size == parents.size and needed_below.size == parents.size
+    invariant every at, below in needed_below {
+      below == children_need(parents, @counts, other.counts, at, max(category, at + 1))
+    }
+
+    invariant every at in category..parents.size {
+      counts[at] == own_need(parents, @counts, other.counts, at)
+    }
+
+    invariant category > 0
+      or need_in(parents, @counts, other.counts, 0) <= min(@total(), other.total())
+
     // Both tallies may be describing the same items here, so this is a maximum and not a sum. But
     // an item can't be in two subcategories, so what those need does add up.
     needed = max(needed_below[category], i128(max(@totals[category], other.totals[category])))
     room = min(own_room[category], other_room[category])
     if needed > room {
+      proof need_is_a_minimum(parents, @counts, other.counts, category)
+      proof room_is_a_limit(parents, @counts, category)
+      proof room_is_a_limit(parents, other.counts, category)
+      prove every truth: Tally {
+        if truth.could_be_items_of(self) and truth.could_be_items_of(other) { needed <= room }
+      } by {
+        shared_items_fit(parents, @counts, other.counts, truth.counts, category)
+      }
+
       fail Conflict { category: @tree.categories()[category], needed, room }
     }
 
     counts[category] = Int(needed - needed_below[category])
     if category > 0 { needed_below[parents[category]] += needed }
+  }
+
+  proof merge_details_both(parents, @counts, other.counts, counts)
+  prove every truth: Tally {
+    if truth.could_be_items_of(self) and truth.could_be_items_of(other) {
+      could_detail(parents, truth.counts, counts)
+    }
+  } by {
+    merge_is_broadest(parents, @counts, other.counts, counts, truth.counts)
   }
 
   Tally.of_counts(@tree, counts)
