@@ -2,15 +2,18 @@
 
 pub module
 
+// No count, however large, may crash the program that imports this.
+must only panic explicitly
+
 import ./meaning { allows_at_most, could_detail, covers, depth_of, need_at_least, total_in }
 import ./proofs/merging {
   children_need, merge_details_both, merge_is_broadest, need_in, need_is_a_minimum, own_need,
   shared_items_fit,
 }
 import ./proofs/pairing { totals_decide }
-import ./proofs/room { count_above, room_in, room_is_a_limit }
+import ./proofs/room { count_above, room_in, room_is_a_limit, room_is_in_range }
 import ./proofs/totals {
-  children_total, only_its_total_falls, root_total_is_sum, sums_add, total_splits,
+  children_fit, children_total, only_its_total_falls, root_total_is_sum, sums_add, total_splits,
 }
 import ./tree as trees
 
@@ -72,7 +75,7 @@ pub fn Tally.new(tree: Tree, entries: [(Text, Int)]) -> Tally
 }
 
 fn Tally.of_counts(tree: Tree, take counts: List<Count>) -> Tally {
-  proved require counts.size == tree.size()
+  proved require counts.size == tree.size() and counts.sum() <= Int.max_value()
   claim identical(result.tree, tree) and result.counts == old counts
 
   parents = tree.parents()
@@ -84,6 +87,7 @@ fn Tally.of_counts(tree: Tree, take counts: List<Count>) -> Tally {
     }
 
     proof total_splits(parents, counts, category, category + 1)
+    proof children_fit(parents, counts, category)
     totals[parents[category]] += totals[category]
   }
 
@@ -119,10 +123,12 @@ pub fn Tally.at_most(self, category: Str) -> Count fails UnknownCategory {
   var most = @totals[at]
   spec room = room_in(@tree.parents(), @counts, at)
   proof room_is_a_limit(@tree.parents(), @counts, at)
+  proof room_is_in_range(@tree.parents(), @counts, at)
   while at > 0 {
     invariant at < @tree.size() and most + count_above(@tree.parents(), @counts, at) == room
 
     at = @tree.parents()[at]
+    proof room_is_in_range(@tree.parents(), @counts, at)
     most += @counts[at]
   }
 
@@ -355,6 +361,7 @@ fn Tally.rooms(self) -> List<Count> {
     invariant rooms.size == category
     invariant every at, room in rooms { room == room_in(@tree.parents(), @counts, at) }
 
+    proof room_is_in_range(@tree.parents(), @counts, category)
     parent = @tree.parents()[category]
     in_siblings = @totals[parent] - @counts[parent] - @totals[category]
     rooms.push(rooms[parent] - in_siblings)

@@ -3,7 +3,7 @@ import ../meaning {
   Description, allows_at_most, are_counts, could_detail, covers, is_tree, total_in,
 }
 import ./pairing { totals_decide }
-import ./totals { children_total, root_total_is_sum, total_splits }
+import ./totals { children_fit, children_total, root_total_is_sum, total_splits }
 
 // The items that are known only by a category that's broader than this one.
 pub spec fn count_above(parents: [Int], counts: [Int], category: Int) -> Int {
@@ -61,4 +61,18 @@ proof fn siblings_cover(parents: [Int], more: [Int], fewer: [Int], child: Int, f
     }
 
   if from < parents.size { siblings_cover(parents, more, fewer, child, from + 1) }
+}
+
+pub proof fn room_is_in_range(parents: [Int], counts: [Int], category: Int) {
+  require is_tree(parents), are_counts(parents, counts), 0 <= category < parents.size
+  decreases category
+  claim count_above(parents, counts, category) >= 0
+  claim room_in(parents, counts, category) <= counts.sum()
+
+  if category == 0 {
+    root_total_is_sum(parents, counts)
+  } else {
+    room_is_in_range(parents, counts, parents[category])
+    children_fit(parents, counts, category)
+  }
 }

@@ -160,3 +160,39 @@ pub proof fn only_its_total_falls(parents: [Int], before: [Int], after: [Int], m
     one_count_changes(parents, between, after, parents[moved], at)
   }
 }
+
+proof fn children_total_grows(parents: [Int], counts: [Int], child: Int, from: Int) {
+  require every count in counts { count >= 0 }
+  require 1 <= from <= child < parents.size
+  decreases child - from
+  claim children_total(parents, counts, parents[child], from)
+    >= children_total(parents, counts, parents[child], child)
+
+  total_is_in_range(parents, counts, from)
+  if from < child { children_total_grows(parents, counts, child, from + 1) }
+}
+
+proof fn children_total_is_a_count(parents: [Int], counts: [Int], category: Int, from: Int) {
+  require every count in counts { count >= 0 }
+  decreases parents.size - from
+  claim children_total(parents, counts, category, from) >= 0
+
+  total_is_in_range(parents, counts, from)
+  if from < parents.size {
+    children_total_is_a_count(parents, counts, category, from + 1)
+  }
+}
+
+// A category's own count and a partial sum of its children's totals are within its total.
+pub proof fn children_fit(parents: [Int], counts: [Int], child: Int) {
+  require is_tree(parents), are_counts(parents, counts), 0 < child < parents.size
+  claim total_in(parents, counts, child) <= children_total(parents, counts, parents[child], child)
+  claim counts[parents[child]] + children_total(parents, counts, parents[child], child)
+    <= total_in(parents, counts, parents[child])
+  claim total_in(parents, counts, parents[child]) <= counts.sum()
+
+  children_total_is_a_count(parents, counts, parents[child], child + 1)
+  children_total_grows(parents, counts, child, 1)
+  total_splits(parents, counts, parents[child], 1)
+  total_is_in_range(parents, counts, parents[child])
+}
