@@ -11,3 +11,10 @@
 4. Two descriptions are merged exactly when the same items could satisfy both, and the merged tally is those items, with all the detail of each description.
 5. Merging makes no item more specific than the evidence allows: whatever the items really are, if they satisfy both descriptions, they satisfy the merged one.
 6. When two descriptions can't be merged, the category that's named really can't fit: they need more items in it than one of them has room for.
+
+## Other rules
+- A name is matched byte for byte, so "Duck" and "duck" are different categories. A name can only be used once in a tree.
+- Categories and entries are listed as an outline: each category before its subcategories, and siblings sorted by the bytes of their names.
+- Two trees are the same if they have the same root and links, even if they were made separately. A link may be repeated.
+- If several categories can't fit, a conflict names the last of them in the outline, so none of the others is inside it.
+- Every tally counts as a more detailed version of itself.

@@ -163,3 +163,16 @@ test "tallies on different trees aren't reconciled" {
   (first, second) = mismatched_tallies()
   expect first.reconcile(second) fails DifferentTrees {}
 }
+
+test "a failure says what's wrong, and with which category" {
+  expect "{NegativeCount { category: "duck", count: -1 }}"
+    == "the count for \"duck\" is -1, which is negative"
+  expect "{UnknownCategory { name: "owl" }}" == "the tree has no category \"owl\""
+  expect "{TooManyItems {}}" == "a tally can't hold more than 9223372036854775807 items"
+  expect "{DifferentTrees {}}" == "the tallies have different category trees"
+  expect "{TreeError.root_has_parent("bird")}" == "\"bird\" is the root, so it can't have a parent"
+  expect "{TreeError.two_parents("teal")}" == "\"teal\" has two different parents"
+  expect "{TreeError.unknown_parent("brid")}"
+    == "\"brid\" is given as a parent, but isn't in the tree"
+  expect "{TreeError.cycle("duck")}" == "\"duck\" is inside itself"
+}

@@ -1,0 +1,30 @@
+// Two people count the birds on a pond, and a third counts those on a marsh.
+import tallies { Conflict, Tally, Tree }
+
+fn main() {
+  links: List<(Text, Text)> = [
+    ("duck", "bird"),
+    ("mallard", "duck"),
+    ("teal", "duck"),
+    ("gull", "bird"),
+  ]
+  birds = Tree.new("bird", links)
+
+  // Ana and Ben looked at the same birds, so their counts are reconciled.
+  ana = Tally.new(birds, [("duck", 4), ("mallard", 2), ("bird", 3)])
+  ben = Tally.new(birds, [("teal", 3), ("gull", 2), ("bird", 4)])
+  pond = ana.reconcile(ben)
+  Console.print("Ana saw:     {ana}")
+  Console.print("Ben saw:     {ben}")
+  Console.print("The pond:    {pond}")
+  Console.print("Ducks there: {pond.at_least("duck")} to {pond.at_most("duck")}")
+
+  // The marsh has other birds, so its count is added.
+  both = pond.add(Tally.new(birds, [("mallard", 5), ("gull", 1)]))
+  Console.print("With marsh:  {both}")
+  Console.print("In brief:    {both.coarsen(["duck", "gull"])}")
+
+  // Ana saw six ducks among nine birds, so four of them can't have been gulls.
+  rumor = Tally.new(birds, [("gull", 4), ("bird", 5)])
+  _ = ana.reconcile(rumor) catch Conflict(conflict) { Console.print("Four gulls?  {conflict}") }
+}
