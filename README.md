@@ -51,7 +51,7 @@ Here, some items *satisfy* a description if they can be paired off with its item
 - **Reconciling** on one tree succeeds exactly when some items satisfy both descriptions. The result has the same total as each, and satisfies both. It assumes nothing more: any items that satisfy both also satisfy the result.
 - **A conflict is real.** It takes at least `needed` items in the category to hold what both descriptions put there, one of them allows at most `room`, and that's fewer.
 - **`at_most`** is never too low.
-- No sum overflows, and no index is out of range.
+- No sum overflows, no index is out of range, and every call ends.
 
 meaning.stet defines the terms of these claims, and proofs/ has their lemmas.
 

@@ -2,8 +2,9 @@
 
 pub module
 
-// No count, however large, may crash the program that imports this.
+// No count, however large, may crash the program that imports this, and no links may hang it.
 must only panic explicitly
+must terminate
 
 import ./meaning { allows_at_most, could_detail, covers, depth_of, need_at_least, total_in }
 import ./proofs/merging {

@@ -67,6 +67,7 @@ fn lay_out(root: Str, parent_of: Map<Text, Text>) -> Layout {
   var names = List<Text>(), numbers = Map<Text, Size>(), parents = List<Size>()
   var waiting: List<(Text, Size)> = [(root, 0)]
   while waiting.pop() is some((name, parent)) {
+    decreases (children_of.size, waiting.size)
     invariant names.size == parents.size
     invariant if names.is_empty() { waiting.size == 1 } else { is_tree(parents) }
     invariant names.is_empty() or every entry in waiting { entry.1 < names.size }
