@@ -14,7 +14,7 @@ import ./proofs/merging {
 import ./proofs/pairing { totals_decide }
 import ./proofs/room { count_above, room_in, room_is_a_limit, room_is_in_range }
 import ./proofs/totals {
-  children_fit, children_total, only_its_total_falls, root_total_is_sum, sums_add, total_splits,
+  children_fit, children_total, only_its_total_falls, root_total_is_sum, total_splits,
 }
 import ./tree as trees
 
@@ -62,9 +62,8 @@ pub fn Tally.new(tree: Tree, entries: [(Text, Int)]) -> Tally
   claim if succeeds { result.total() == entries.sum(entry => entry.1) }
 
   var counts = List<Count>.filled(tree.size(), 0), total = 0
-  for at, (category, count) in entries {
+  for (category, count) in entries {
     invariant counts.size == tree.size() and counts.sum() == total
-    invariant total == entries[..at].sum(entry => entry.1)
 
     number = tree.number(category)
     if count < 0 { fail NegativeCount { category, count } }
@@ -126,6 +125,7 @@ pub fn Tally.at_most(self, category: Str) -> Count fails UnknownCategory {
   proof room_is_a_limit(@tree.parents(), @counts, at)
   proof room_is_in_range(@tree.parents(), @counts, at)
   while at > 0 {
+    decreases at
     invariant at < @tree.size() and most + count_above(@tree.parents(), @counts, at) == room
 
     at = @tree.parents()[at]
@@ -165,7 +165,6 @@ pub fn Tally.add(self, other: Tally) -> Tally fails DifferentTrees | TooManyItem
   if not @tree.matches(other.tree) { fail DifferentTrees {} }
   if other.total() > Int.max_value() - @total() { fail TooManyItems {} }
   counts: List<Count> = List.filled_by(@tree.size(), at => @counts[at] + other.counts[at])
-  proof sums_add(@counts, other.counts, counts)
   Tally.of_counts(@tree, counts)
 }
 
@@ -185,8 +184,6 @@ pub fn Tally.coarsen(self, categories: [Text]) -> Tally fails UnknownCategory {
 
   var is_kept = List.filled(@tree.size(), false)
   for done, category in categories {
-    invariant is_kept.size == @tree.size()
-    invariant every each in categories[..done] { @tree.has(each) }
     invariant every at, kept in is_kept { kept == @tree.is_among(at, categories[..done]) }
 
     is_kept[@tree.number(category)] = true
@@ -307,11 +304,11 @@ pub fn Tally.reconcile(self, other: Tally) -> Tally fails DifferentTrees | Confl
   var counts = List<Count>.filled(parents.size, 0)
   var needed_below = List<i128>.filled(parents.size, 0)
   for category in reverse 0..parents.size {
-    invariant counts.size == parents.size and needed_below.size == parents.size
     invariant every at, below in needed_below {
       below == children_need(parents, @counts, other.counts, at, max(category, at + 1))
     }
 
+    // A finished category holds just the items that its subcategories don't account for.
     invariant every at in category..parents.size {
       counts[at] == own_need(parents, @counts, other.counts, at)
     }
@@ -325,6 +322,8 @@ pub fn Tally.reconcile(self, other: Tally) -> Tally fails DifferentTrees | Confl
     room = min(own_room[category], other_room[category])
     if needed > room {
       proof need_is_a_minimum(parents, @counts, other.counts, category)
+
+      // Either tally may be the one that's short of room.
       proof room_is_a_limit(parents, @counts, category)
       proof room_is_a_limit(parents, other.counts, category)
       prove every truth: Tally {

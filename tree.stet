@@ -134,7 +134,6 @@ internal fn Tree.depths(self) -> List<Int> {
   var depths: List<Int> = [0]
   for category in 1..@size() {
     invariant depths.size == category
-    invariant every at, depth in depths { depth == depth_of(@parents(), at) }
 
     depths.push(depths[@parents()[category]] + 1)
   }

@@ -64,6 +64,7 @@ pub proof fn merge_is_broadest(parents: [Int], a: [Int], b: [Int], merged: [Int]
   require could_detail(parents, truth, a), could_detail(parents, truth, b)
   claim could_detail(parents, truth, merged)
 
+  // Each pairing comes down to a comparison of totals.
   totals_decide(parents, truth, a)
   totals_decide(parents, truth, b)
   totals_decide(parents, truth, merged)
@@ -101,9 +102,12 @@ pub proof fn shared_items_fit(parents: [Int], a: [Int], b: [Int], truth: [Int], 
   claim need_in(parents, a, b, category)
     <= min(room_in(parents, a, category), room_in(parents, b, category))
 
+  // The real items are at least what the category needs.
   totals_decide(parents, truth, a)
   totals_decide(parents, truth, b)
   covering_meets_need(parents, a, b, truth, category)
+
+  // They're also within each description's room.
   detail_stays_in_room(parents, truth, a, category)
   detail_stays_in_room(parents, truth, b, category)
 }

@@ -29,9 +29,7 @@ proof fn pairing_covers(parents: [Int], detailed: [Int], broad: [Int], items: [I
   decreases items.size
   claim detailed.sum() == broad.sum() and covers(parents, detailed, broad)
 
-  if items.size == 0 {
-    prove detailed == broad
-  } else {
+  if items.size > 0 {
     item = items[items.size - 1]
     other_detailed = one_fewer(detailed, item.detailed)
     other_broad = one_fewer(broad, item.broad)
@@ -55,19 +53,14 @@ proof fn covering_pairs_off(parents: [Int], detailed: [Int], broad: [Int]) {
   claim could_detail(parents, detailed, broad)
 
   if broad.sum() == 0 {
-    prove every count in detailed { count == 0 }
-    prove every count in broad { count == 0 }
+    // With no items, the empty pairing will do.
     shows(parents, detailed, broad, Pairing { items: [] })
   } else {
     root_total_is_sum(parents, broad)
     last_used_decides(parents, broad, 0)
     outer = last_used(parents, broad, 0)
-    prove outer >= 0
     prove last_used(parents, broad, outer) >= outer
-    last_used_decides(parents, broad, outer)
-    last_used_decides(parents, detailed, outer)
     inner = last_used(parents, detailed, outer)
-    prove inner >= 0
     other_detailed = one_fewer(detailed, inner)
     other_broad = one_fewer(broad, outer)
     prove every at in 0..parents.size {
@@ -76,8 +69,6 @@ proof fn covering_pairs_off(parents: [Int], detailed: [Int], broad: [Int]) {
       one_count_changes(parents, detailed, other_detailed, inner, at)
       one_count_changes(parents, broad, other_broad, outer, at)
       containers_nest(parents, inner, outer, at)
-      total_is_in_range(parents, other_detailed, at)
-      last_used_decides(parents, broad, at)
       root_holds(parents, max(last_used(parents, broad, at), 0))
     }
 
@@ -125,7 +116,6 @@ proof fn last_used_decides(parents: [Int], counts: [Int], category: Int) {
 
   if counts.size > 0 {
     last_used_decides(parents, counts[..counts.size - 1], category)
-    total_is_in_range(parents, counts[..counts.size - 1], category)
   }
 }
 

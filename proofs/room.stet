@@ -69,9 +69,7 @@ pub proof fn room_is_in_range(parents: [Int], counts: [Int], category: Int) {
   claim count_above(parents, counts, category) >= 0
   claim room_in(parents, counts, category) <= counts.sum()
 
-  if category == 0 {
-    root_total_is_sum(parents, counts)
-  } else {
+  if category > 0 {
     room_is_in_range(parents, counts, parents[category])
     children_fit(parents, counts, category)
   }

@@ -97,16 +97,6 @@ pub proof fn root_total_is_sum(parents: [Int], counts: [Int]) {
   }
 }
 
-pub proof fn sums_add(a: [Int], b: [Int], both: [Int]) {
-  require a.size == both.size, b.size == both.size
-  require every at in 0..both.size { both[at] == a[at] + b[at] }
-  claim both.sum() == a.sum() + b.sum()
-
-  if both.size > 0 {
-    sums_add(a[..a.size - 1], b[..b.size - 1], both[..both.size - 1])
-  }
-}
-
 pub proof fn total_is_in_range(parents: [Int], counts: [Int], category: Int) {
   require every count in counts { count >= 0 }
   claim 0 <= total_in(parents, counts, category) <= counts.sum()
@@ -150,15 +140,6 @@ pub proof fn only_its_total_falls(parents: [Int], before: [Int], after: [Int], m
     total_in(parents, after, at)
       == total_in(parents, before, at) - if at == moved { before[moved] } else { 0 }
   }
-
-  between = before.with_item_at(moved, 0)
-  prove every at in 0..parents.size {
-    total_in(parents, after, at)
-      == total_in(parents, before, at) - if at == moved { before[moved] } else { 0 }
-  } by {
-    one_count_changes(parents, before, between, moved, at)
-    one_count_changes(parents, between, after, parents[moved], at)
-  }
 }
 
 proof fn children_total_grows(parents: [Int], counts: [Int], child: Int, from: Int) {
@@ -168,7 +149,6 @@ proof fn children_total_grows(parents: [Int], counts: [Int], child: Int, from: I
   claim children_total(parents, counts, parents[child], from)
     >= children_total(parents, counts, parents[child], child)
 
-  total_is_in_range(parents, counts, from)
   if from < child { children_total_grows(parents, counts, child, from + 1) }
 }
 
@@ -177,7 +157,6 @@ proof fn children_total_is_a_count(parents: [Int], counts: [Int], category: Int,
   decreases parents.size - from
   claim children_total(parents, counts, category, from) >= 0
 
-  total_is_in_range(parents, counts, from)
   if from < parents.size {
     children_total_is_a_count(parents, counts, category, from + 1)
   }
@@ -194,5 +173,4 @@ pub proof fn children_fit(parents: [Int], counts: [Int], child: Int) {
   children_total_is_a_count(parents, counts, parents[child], child + 1)
   children_total_grows(parents, counts, child, 1)
   total_splits(parents, counts, parents[child], 1)
-  total_is_in_range(parents, counts, parents[child])
 }
