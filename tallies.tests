@@ -32,6 +32,13 @@ test "entries add up, and are listed in the tree's order without the zeros" {
   expect "{seen}" == "2 duck, 5 gull" and "{tally([])}" == "nothing"
 }
 
+test "names that differ only in case are counted apart" {
+  tree = Tree.new("bird", [("duck", "bird"), ("Duck", "bird")])
+  seen = Tally.new(tree, [("duck", 1), ("Duck", 2)])
+  expect "{seen}" == "2 Duck, 1 duck" and "{seen.coarsen(["duck"])}" == "2 bird, 1 duck"
+  expect seen.count("DUCK") fails UnknownCategory { name: "DUCK" }
+}
+
 test "an unknown category is refused, and isn't taken for a count of 0" {
   expect tally([("owl", 0)]) fails UnknownCategory { name: "owl" }
   expect field_count().count("owl") fails UnknownCategory { name: "owl" }
@@ -129,6 +136,16 @@ test "a conflict names the most specific category that can't fit" {
 
   teal = tally([("teal", 8), ("bird", 1)])
   expect_conflict(field_count(), teal, Conflict { category: "teal", needed: 8, room: 7 })
+}
+
+test "of several categories that can't fit, a conflict names the last in the outline" {
+  tree = Tree.new("bird", [("duck", "bird"), ("Gull", "bird"), ("kittiwake", "Gull")])
+  ducks = Tally.new(tree, [("duck", 1)])
+
+  // A capital sorts before any small letter, so the ducks come after both of these.
+  others = Tally.new(tree, [(each("Gull", "kittiwake"), 1)])
+  expect_conflict(ducks, others, Conflict { category: "duck", needed: 1, room: 0 })
+  expect_conflict(others, ducks, Conflict { category: "duck", needed: 1, room: 0 })
 }
 
 test "subcategories that each fit may not fit together" {

@@ -6,6 +6,55 @@ test "categories are listed as an outline, whatever the order of the links" {
   expect tree.parent("owl") fails UnknownCategory { name: "owl" }
 }
 
+// Another order would come from ignoring case, accents or spaces, reading numbers, putting short
+// names first, or comparing UTF-16. The two spellings of é are different names.
+const names_in_byte_order: List<Text> = [
+  "",
+  " duck",
+  "10",
+  "9",
+  "Duck",
+  "Teal",
+  "_",
+  "duck",
+  "duck ",
+  "ducks",
+  "e\u{301}",
+  "teal",
+  "\u{e9}",
+  "\u{ff5e}",
+  "\u{1f986}",
+]
+
+test "siblings are sorted by the bytes of their names" {
+  var links: List<(Text, Text)> = names_in_byte_order.map(name => (name, "bird"))
+  if each(false, true) { links.reverse() }
+  expect Tree.new("bird", links).categories()[1..] == names_in_byte_order
+}
+
+// Lists a category and all that's inside it. It takes its order from the list above, with no sort.
+fn outline(category: Str, links: [(Text, Text)]) -> List<Text> {
+  var listed: List<Text> = [category]
+  for name in names_in_byte_order {
+    if links.any(link => link.0 == name and link.1 == category) { listed += outline(name, links) }
+  }
+
+  listed
+}
+
+test "any tree is listed as an outline" (picks: List<(u8, u8)>) {
+  var unused = copy names_in_byte_order, used: List<Text> = ["bird"], links = List<(Text, Text)>()
+  for (name_pick, parent_pick) in picks.first_items(unused.size) {
+    name = unused.remove(name_pick % unused.size)
+    links.push((name, used[parent_pick % used.size]))
+    used.push(name)
+  }
+
+  tree = Tree.new("bird", links)
+  expect tree.categories() == outline("bird", links)
+  expect tree == Tree.new("bird", links.reversed())
+}
+
 test "a root by itself is a tree, and a link may be repeated" {
   expect Tree.new("bird", []).categories() == ["bird"]
   expect Tree.new("bird", [("duck", "bird"), ("duck", "bird")]).categories() == ["bird", "duck"]

@@ -1,5 +1,5 @@
 // Compares the package with a slow model, which handles one item at a time. The model names each
-// category by its path, such as "/1/3/", and describes some items by a list with one path for each.
+// category by its path, such as "/b/a/", and describes some items by a list with one path for each.
 import tallies { Conflict, Tally, Tree }
 
 type Pick = Int where 0 <= it < 60
@@ -7,12 +7,15 @@ type Picks = List<Pick> where it.size <= 5
 
 data World { paths: List<Text>, tree: Tree }
 
+// These aren't in byte order, and would sort differently if case were ignored.
+const labels: List<Text> = ["b", "C", "a", "é", "B"]
+
 // Each pick adds a category under one of the earlier ones.
 fn World.new(shape: [Pick]) -> World {
   var paths: List<Text> = ["/"], links = List<(Text, Text)>()
   for pick in shape {
     parent = paths[pick % paths.size]
-    path = "{parent}{paths.size}/"
+    path = "{parent}{labels[paths.size - 1]}/"
     links.push((path, parent))
     paths.push(path)
   }
@@ -34,6 +37,7 @@ fn room_in(items: [Text], category: Str) -> Int {
 
 fn World.expect_items(self, tally: Tally, items: [Text]) {
   expect tally.total() == items.size
+  expect items_of(tally) == items.sorted()  // Sorting paths puts them in the outline's order.
   for path in @paths {
     expect tally.count(path) == items.count(item => item == path)
     expect tally.at_least(path) == count_in(items, path)
@@ -128,11 +132,9 @@ fn World.check_reconcile(self, a: [Text], b: [Text]) {
     expect possible.is_empty()
     expect conflict.needed == fewest_needed(a, b, conflict.category)
     expect conflict.room == min(room_in(a, conflict.category), room_in(b, conflict.category))
-    for path in @paths.filter(path => is_in(path, conflict.category)) {
-      fits = fewest_needed(a, b, path) <= min(room_in(a, path), room_in(b, path))
-      expect fits == (path != conflict.category)
-    }
-
+    unfit =
+      @paths.filter(path => fewest_needed(a, b, path) > min(room_in(a, path), room_in(b, path)))
+    expect unfit.max() == conflict.category
     expect @tally(b).reconcile(@tally(a)) fails Conflict(swapped) and swapped == conflict
     return
   }
