@@ -20,6 +20,23 @@ pub spec fn is_inside(parents: [Int], inner: Int, outer: Int) -> Bool {
     and is_inside(parents, parents[inner], outer)
 }
 
+// Of two categories whose parents an outline has already listed, whether it lists `first` sooner.
+// Each is a name and its parent's number. An outline finishes the latest parent before it goes back
+// to an earlier one, and takes siblings in the order of their names' bytes.
+pub spec fn goes_before(first: (Text, Int), second: (Text, Int)) -> Bool {
+  first.1 > second.1 or (first.1 == second.1 and first.0 < second.0)
+}
+
+// Whether the categories are numbered as an outline lists them.
+pub spec fn is_outline(names: [Text], parents: [Int]) -> Bool {
+  if names.size != parents.size or not is_tree(parents) { return false }
+  every category in 1..parents.size {
+    every between in parents[category] + 1..category {
+      goes_before((names[between], parents[between]), (names[category], parents[category]))
+    }
+  }
+}
+
 pub spec fn depth_of(parents: [Int], category: Int) -> Int {
   decreases category
 

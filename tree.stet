@@ -1,6 +1,6 @@
 // A tree of named categories, which the rest of the package refers to by number.
 
-import ./meaning { depth_of, is_tree }
+import ./meaning { depth_of, goes_before, is_outline, is_tree }
 
 // Category 0 is the root, and every other category comes after its parent. So a forward loop meets
 // parents first, a backward loop meets children first, and nothing has to recurse.
@@ -10,6 +10,9 @@ Tree is Equal
 
 type Layout { names: List<Text>, numbers: Map<Text, Size>, parents: List<Size> }
   claim is_tree(@parents) and @names.size == @parents.size
+  claim is_outline(@names, @parents)
+  // The index has every name, and no others. So no two categories have the same name.
+  claim every number, name in @names { @numbers.get(name) == number }
   claim every name, number in @numbers { @names.get(number) == name }
 
 Layout is Equal
@@ -58,25 +61,69 @@ fn parents_by_name(root: Str, links: [(Text, Text)]) -> Map<Text, Text> fails Tr
   parent_of
 }
 
+fn children_by_name(parent_of: Map<Text, Text>) -> Map<Text, List<Text>> {
+  claim every parent, children in result { are_children(children, parent, parent_of) }
+
+  var children_of = Map<Text, List<Text>>()
+  for name, parent in parent_of {
+    invariant every each, children in children_of { are_children(children, each, parent_of) }
+    invariant every _, children in children_of {
+      every child in children { not _rest.has(child) }
+    }
+
+    children_of.get_or_insert(parent, []).push(name)
+  }
+
+  children_of
+}
+
+spec fn are_children(children: [Text], parent: Str, parent_of: Map<Text, Text>) -> Bool {
+  every at, child in children {
+    parent_of.get(child) == parent and every earlier in 0..at { children[earlier] != child }
+  }
+}
+
 // Numbers the categories that can be reached from the root, depth first. Siblings are sorted, so
 // that the same links in another order make an equal tree.
 fn lay_out(root: Str, parent_of: Map<Text, Text>) -> Layout {
-  var children_of = Map<Text, List<Text>>()
-  for name, parent in parent_of { children_of.get_or_insert(parent, []).push(name) }
+  proved require not parent_of.has(root)
 
+  var children_of = children_by_name(parent_of)
   var names = List<Text>(), numbers = Map<Text, Size>(), parents = List<Size>()
   var waiting: List<(Text, Size)> = [(root, 0)]
   while waiting.pop() is some((name, parent)) {
     decreases (children_of.size, waiting.size)
     invariant names.size == parents.size
-    invariant if names.is_empty() { waiting.size == 1 } else { is_tree(parents) }
-    invariant names.is_empty() or every entry in waiting { entry.1 < names.size }
+    invariant if names.is_empty() {
+      waiting.size == 1 and waiting[0].0 == root
+    } else {
+      is_tree(parents) and names[0] == root
+    }
+
+    invariant names.is_empty() or every entry in waiting {
+      entry.1 < names.size and parent_of.get(entry.0) == names[entry.1]
+    }
+
+    invariant every each, children in children_of { are_children(children, each, parent_of) }
+    invariant every at in 1..names.size { parent_of.get(names[at]) == names[parents[at]] }
+    invariant every upper, entry in waiting {
+      every lower in 0..upper { goes_before(entry, waiting[lower]) }
+    }
+
+    invariant every entry in waiting {
+      every at in entry.1 + 1..names.size { goes_before((names[at], parents[at]), entry) }
+    }
+
+    invariant names.is_empty() or is_outline(names, parents)
     invariant every known, at in numbers { names.get(at) == known }
+    invariant every at, known in names { numbers.get(known) == at }
 
     number = names.size
     if children_of.swap_remove(name) is some(children) {
-      for child in children.sorted().reversed() {
-        invariant every entry in waiting { entry.1 <= number }
+      spec below = waiting
+      last_first = children.sorted().reversed()
+      for done, child in last_first {
+        invariant waiting == below + last_first[..done].map(each => (each, number))
 
         waiting.push((child, number))
       }
