@@ -40,6 +40,12 @@ UnknownCategory is Shown {
 // Makes a tree from its root and a (category, parent) link for each other category. The order of
 // the links makes no difference.
 pub fn Tree.new(root: Str, links: [(Text, Text)]) -> Tree fails TreeError {
+  // The tree has this root and all of these links, and no others.
+  claim if succeeds {
+    result.categories()[0] == root
+      and every link: (Text, Text) { result.has_link(link) == links.has(link) }
+  }
+
   parent_of = parents_by_name(root, links)
   layout = lay_out(root, parent_of)
   for name, _ in parent_of {
@@ -50,8 +56,18 @@ pub fn Tree.new(root: Str, links: [(Text, Text)]) -> Tree fails TreeError {
 }
 
 fn parents_by_name(root: Str, links: [(Text, Text)]) -> Map<Text, Text> fails TreeError {
+  claim if succeeds {
+    not result.has(root)
+      and every link: (Text, Text) { (result.get(link.0) == link.1) == links.has(link) }
+  }
+
   var parent_of = Map<Text, Text>()
-  for (name, parent) in links {
+  for done, (name, parent) in links {
+    invariant not parent_of.has(root)
+    invariant every link: (Text, Text) {
+      (parent_of.get(link.0) == link.1) == links[..done].has(link)
+    }
+
     if name == root { fail :root_has_parent(name) }
     if parent_of.put(name, parent) is some(earlier) and earlier != parent {
       fail :two_parents(name)
@@ -63,12 +79,19 @@ fn parents_by_name(root: Str, links: [(Text, Text)]) -> Map<Text, Text> fails Tr
 
 fn children_by_name(parent_of: Map<Text, Text>) -> Map<Text, List<Text>> {
   claim every parent, children in result { are_children(children, parent, parent_of) }
+  claim every name, parent in parent_of {
+    result.get(parent) is some(children) and children.has(name)
+  }
 
   var children_of = Map<Text, List<Text>>()
   for name, parent in parent_of {
     invariant every each, children in children_of { are_children(children, each, parent_of) }
     invariant every _, children in children_of {
       every child in children { not _rest.has(child) }
+    }
+
+    invariant every child, its_parent in parent_of {
+      _rest.has(child) or (children_of.get(its_parent) is some(children) and children.has(child))
     }
 
     children_of.get_or_insert(parent, []).push(name)
@@ -87,6 +110,14 @@ spec fn are_children(children: [Text], parent: Str, parent_of: Map<Text, Text>) 
 // that the same links in another order make an equal tree.
 fn lay_out(root: Str, parent_of: Map<Text, Text>) -> Layout {
   proved require not parent_of.has(root)
+  claim result.names[0] == root
+  claim every at in 1..result.names.size {
+    parent_of.get(result.names[at]) == result.names[result.parents[at]]
+  }
+
+  claim every name, parent in parent_of {
+    if result.numbers.has(parent) { result.numbers.has(name) }
+  }
 
   var children_of = children_by_name(parent_of)
   var names = List<Text>(), numbers = Map<Text, Size>(), parents = List<Size>()
@@ -117,6 +148,13 @@ fn lay_out(root: Str, parent_of: Map<Text, Text>) -> Layout {
     invariant names.is_empty() or is_outline(names, parents)
     invariant every known, at in numbers { names.get(at) == known }
     invariant every at, known in names { numbers.get(known) == at }
+    invariant every child, its_parent in parent_of {
+      if numbers.get(its_parent) is some(at) {
+        numbers.has(child) or waiting.has((child, at))
+      } else {
+        children_of.get(its_parent) is some(children) and children.has(child)
+      }
+    }
 
     number = names.size
     if children_of.swap_remove(name) is some(children) {
@@ -152,15 +190,34 @@ fn why_unreached(start: Str, parent_of: Map<Text, Text>) -> TreeError {
 // Lists the categories as an outline would: each one before its subcategories, which are sorted.
 pub fn Tree.categories(self) -> [Text] { @layout.names }
 
-pub fn Tree.has(self, category: Str) -> Bool { @layout.numbers.has(category) }
+pub fn Tree.has(self, category: Str) -> Bool {
+  claim result == @categories().has(category)
+
+  @layout.numbers.has(category)
+}
 
 // Returns none for the root.
 pub fn Tree.parent(self, category: Str) -> Str? fails UnknownCategory {
+  claim succeeds == @has(category)
+  claim if succeeds { (result is none) == (category == @categories()[0]) }
+  claim if succeeds and result is some(parent) { @has_link((category, parent)) }
+
   number = @number(category)
   if number == 0 { none } else { @layout.names[@layout.parents[number]] }
 }
 
+// Whether this is a category's name, and its parent's.
+internal spec fn Tree.has_link(self, link: (Text, Text)) -> Bool {
+  any at in 1..@size() {
+    @categories()[at] == link.0 and @categories()[@parents()[at]] == link.1
+  }
+}
+
 internal fn Tree.number(self, category: Str) -> Size fails UnknownCategory {
+  claim succeeds == @has(category)
+  claim if succeeds { @categories().get(result) == category }
+  claim if fails UnknownCategory(unknown) { unknown.name == category }
+
   @layout.numbers.get(category) else fail UnknownCategory { name: category }
 }
 
