@@ -37,6 +37,20 @@ pub spec fn is_outline(names: [Text], parents: [Int]) -> Bool {
   }
 }
 
+pub spec data Chain { names: List<Text> }
+
+pub spec fn Chain.returns_to(self, name: Str) -> Bool {
+  @names.size > 1 and @names[0] == name and @names[@names.size - 1] == name
+}
+
+// Whether following one or more of these (category, parent) links can lead from a name back to it.
+pub spec fn is_in_cycle(links: [(Text, Text)], name: Str) -> Bool {
+  any chain: Chain {
+    chain.returns_to(name)
+      and every at in 1..chain.names.size { links.has((chain.names[at - 1], chain.names[at])) }
+  }
+}
+
 pub spec fn depth_of(parents: [Int], category: Int) -> Int {
   decreases category
 

@@ -1,6 +1,6 @@
 // A tree of named categories, which the rest of the package refers to by number.
 
-import ./meaning { depth_of, goes_before, is_outline, is_tree }
+import ./meaning { Chain, depth_of, goes_before, is_in_cycle, is_outline, is_tree }
 
 // Category 0 is the root, and every other category comes after its parent. So a forward loop meets
 // parents first, a backward loop meets children first, and nothing has to recurse.
@@ -31,6 +31,20 @@ TreeError is Shown {
   }
 }
 
+// Whether the links really have this fault. No tree's links have any of them.
+spec fn TreeError.is_real(self, root: Str, links: [(Text, Text)]) -> Bool {
+  match self {
+    :root_has_parent(name) => name == root and any link in links { link.0 == name }
+    :two_parents(name) => any a in links {
+      any b in links { a.0 == name and b.0 == name and a.1 != b.1 }
+    }
+    :unknown_parent(name) => name != root
+      and (any link in links { link.1 == name })
+      and (every link in links { link.0 != name })
+    :cycle(name) => is_in_cycle(links, name)
+  }
+}
+
 pub data UnknownCategory { name: Text }
 
 UnknownCategory is Shown {
@@ -46,10 +60,15 @@ pub fn Tree.new(root: Str, links: [(Text, Text)]) -> Tree fails TreeError {
       and every link: (Text, Text) { result.has_link(link) == links.has(link) }
   }
 
+  claim if fails TreeError(error) { error.is_real(root, links) }
+
   parent_of = parents_by_name(root, links)
+  prove every name, parent in parent_of { links.has((name, parent)) }
   layout = lay_out(root, parent_of)
   for name, _ in parent_of {
-    if not layout.numbers.has(name) { fail why_unreached(name, parent_of) }
+    if not layout.numbers.has(name) {
+      fail why_unreached(name, parent_of, proof_only(layout.numbers))
+    }
   }
 
   Tree { layout: Frozen.of(layout) }
@@ -61,6 +80,8 @@ fn parents_by_name(root: Str, links: [(Text, Text)]) -> Map<Text, Text> fails Tr
       and every link: (Text, Text) { (result.get(link.0) == link.1) == links.has(link) }
   }
 
+  claim if fails TreeError(error) { error.is_real(root, links) }
+
   var parent_of = Map<Text, Text>()
   for done, (name, parent) in links {
     invariant not parent_of.has(root)
@@ -70,6 +91,7 @@ fn parents_by_name(root: Str, links: [(Text, Text)]) -> Map<Text, Text> fails Tr
 
     if name == root { fail :root_has_parent(name) }
     if parent_of.put(name, parent) is some(earlier) and earlier != parent {
+      prove links.has((name, earlier)) and links.has((name, parent))
       fail :two_parents(name)
     }
   }
@@ -176,15 +198,48 @@ fn lay_out(root: Str, parent_of: Map<Text, Text>) -> Layout {
 }
 
 // Follows the parents of a category that doesn't lead to the root, until they run out or repeat.
-fn why_unreached(start: Str, parent_of: Map<Text, Text>) -> TreeError {
-  var unvisited = Set.of(parent_of.keys()), name: Text = start
-  while unvisited.swap_remove(name) {
-    decreases unvisited.size
-
-    name = parent_of.get(name) else panic("every unvisited category has a link")
+fn why_unreached(
+  start: Str,
+  parent_of: Map<Text, Text>,
+  reached: ProofOnly<Map<Text, Size>>,
+) -> TreeError {
+  proved require parent_of.has(start) and not reached.has(start)
+  proved require every name, parent in parent_of {
+    if reached.has(parent) { reached.has(name) }
   }
 
+  claim match result {
+    :cycle(name) => any chain: Chain {
+      chain.returns_to(name) and follows_parents(chain, parent_of)
+    }
+    :unknown_parent(name) => not reached.has(name)
+      and not parent_of.has(name)
+      and any _, parent in parent_of { parent == name }
+    else => false
+  }
+
+  var unvisited = Set.of(parent_of.keys()), name: Text = start
+  spec var path: List<Text> = [start]
+  while unvisited.swap_remove(name) {
+    decreases unvisited.size
+    invariant path.size > 0
+      and path[path.size - 1] == name
+      and follows_parents(Chain { names: path }, parent_of)
+    invariant every each, _ in parent_of { unvisited.has(each) or path[..path.size - 1].has(each) }
+    invariant not reached.has(name)
+    invariant name == start or any _, parent in parent_of { parent == name }
+
+    name = parent_of.get(name) else panic("every unvisited category has a link")
+    spec path = path + [name]
+  }
+
+  spec cycle = Chain { names: path[(path.find(name) else 0)..] }
+  prove if parent_of.has(name) { cycle.returns_to(name) and follows_parents(cycle, parent_of) }
   if parent_of.has(name) { :cycle(name) } else { :unknown_parent(name) }
+}
+
+spec fn follows_parents(chain: Chain, parent_of: Map<Text, Text>) -> Bool {
+  every at in 1..chain.names.size { parent_of.get(chain.names[at - 1]) == chain.names[at] }
 }
 
 // Lists the categories as an outline would: each one before its subcategories, which are sorted.
