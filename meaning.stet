@@ -37,6 +37,11 @@ pub spec fn is_outline(names: [Text], parents: [Int]) -> Bool {
   }
 }
 
+// Whether this is the name of a category, and that of its parent.
+pub spec fn has_link(names: [Text], parents: [Int], link: (Text, Text)) -> Bool {
+  any at in 1..parents.size { names.get(at) == link.0 and names.get(parents[at]) == link.1 }
+}
+
 pub spec data Chain { names: List<Text> }
 
 pub spec fn Chain.returns_to(self, name: Str) -> Bool {

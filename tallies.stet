@@ -155,7 +155,8 @@ DifferentTrees is Shown {
 
 // Pools two tallies of different items, such as the counts from two lakes.
 pub fn Tally.add(self, other: Tally) -> Tally fails DifferentTrees | TooManyItems {
-  claim succeeds == (@tree.matches(other.tree) and @total() + other.total() <= Int.max_value())
+  claim succeeds == (@tree == other.tree and @total() + other.total() <= Int.max_value())
+  claim (fails DifferentTrees) == (@tree != other.tree)
   claim if succeeds {
     identical(result.tree, @tree)
       and result.total() == @total() + other.total()
@@ -239,13 +240,13 @@ fn Tally.keeping(self, is_kept: [Bool]) -> Tally {
 
 // Whether this tally's items can be paired off with `broad`'s, each with one that contains it.
 spec fn Tally.could_be_items_of(self, broad: Tally) -> Bool {
-  @tree.matches(broad.tree) and could_detail(@tree.parents(), @counts, broad.counts)
+  @tree == broad.tree and could_detail(@tree.parents(), @counts, broad.counts)
 }
 
 // Whether this tally could be a more detailed version of `broad`: the same items, each in the
 // category that `broad` gives it or in one inside that. Every tally refines itself.
 pub fn Tally.refines(self, broad: Tally) -> Bool fails DifferentTrees {
-  claim succeeds == @tree.matches(broad.tree)
+  claim succeeds == (@tree == broad.tree)
   claim if succeeds { result == @could_be_items_of(broad) }
 
   if not @tree.matches(broad.tree) { fail DifferentTrees {} }
@@ -277,7 +278,7 @@ spec fn Conflict.is_real(self, a: Tally, b: Tally, at: Int) -> Bool {
 // Merges two descriptions of the same items, such as two people's counts of one flock. The result
 // has all the detail of both, and no more.
 pub fn Tally.reconcile(self, other: Tally) -> Tally fails DifferentTrees | Conflict {
-  claim (fails DifferentTrees) == not @tree.matches(other.tree)
+  claim (fails DifferentTrees) == (@tree != other.tree)
   claim if succeeds {
     result.total() == @total() and result.total() == other.total()
   }

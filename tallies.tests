@@ -66,11 +66,29 @@ test "a sum that's too large is refused" {
   expect tally([("teal", most_items)]).add(tally([("gull", 1)])) fails TooManyItems {}
 }
 
-// Returns tallies of one duck, on two trees that share either their shape or their names.
+// Returns tallies of one duck, on two trees that differ as little as they can.
 fn mismatched_tallies() -> (Tally, Tally) {
-  first = Tree.new("bird", [("duck", "bird"), ("teal", "duck")]) catch e { panic("{e}") }
-  links: List<(Text, Text)> = [("duck", "bird"), each(("wigeon", "duck"), ("teal", "bird"))]
-  (Tally.new(first, [("duck", 1)]), Tally.new(Tree.new("bird", links), [("duck", 1)]))
+  others: List<(Text, List<(Text, Text)>)> = [
+    ("bird", [("duck", "bird"), ("wigeon", "duck")]),
+    ("bird", [("duck", "bird"), ("Teal", "duck")]),
+    ("bird", [("duck", "bird"), ("teal", "bird")]),
+    ("bird", [("duck", "teal"), ("teal", "bird")]),
+    ("fowl", [("duck", "fowl"), ("teal", "duck")]),
+    ("bird", [("duck", "bird")]),
+    ("bird", [("duck", "bird"), ("teal", "duck"), ("wigeon", "duck")]),
+  ]
+
+  (root, links) = each(others)
+  first = Tree.new("bird", [("duck", "bird"), ("teal", "duck")])
+  (Tally.new(first, [("duck", 1)]), Tally.new(Tree.new(root, links), [("duck", 1)]))
+}
+
+test "tallies are combined if their trees have the same links, in any order" {
+  first = Tree.new("bird", [("duck", "bird"), ("Duck", "bird")])
+  second = Tree.new("bird", [("Duck", "bird"), ("duck", "bird"), ("Duck", "bird")])
+  (duck, bird) = (Tally.new(first, [("duck", 1)]), Tally.new(second, [("bird", 1)]))
+  expect "{bird.add(duck)}" == "1 bird, 1 duck"
+  expect duck.refines(bird) and bird.reconcile(duck) == duck
 }
 
 test "tallies on different trees aren't added" {

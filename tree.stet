@@ -1,6 +1,7 @@
 // A tree of named categories, which the rest of the package refers to by number.
 
-import ./meaning { Chain, depth_of, goes_before, is_in_cycle, is_outline, is_tree }
+import ./meaning { Chain, depth_of, goes_before, has_link, is_in_cycle, is_outline, is_tree }
+import ./proofs/outline { outlines_agree }
 
 // Category 0 is the root, and every other category comes after its parent. So a forward loop meets
 // parents first, a backward loop meets children first, and nothing has to recurse.
@@ -10,7 +11,7 @@ Tree is Equal
 
 type Layout { names: List<Text>, numbers: Map<Text, Size>, parents: List<Size> }
   claim is_tree(@parents) and @names.size == @parents.size
-  claim is_outline(@names, @parents)
+  claim is_outline(@names, @parents) and @parents[0] == 0
   // The index has every name, and no others. So no two categories have the same name.
   claim every number, name in @names { @numbers.get(name) == number }
   claim every name, number in @numbers { @names.get(number) == name }
@@ -148,9 +149,9 @@ fn lay_out(root: Str, parent_of: Map<Text, Text>) -> Layout {
     decreases (children_of.size, waiting.size)
     invariant names.size == parents.size
     invariant if names.is_empty() {
-      waiting.size == 1 and waiting[0].0 == root
+      waiting.size == 1 and waiting[0].0 == root and waiting[0].1 == 0
     } else {
-      is_tree(parents) and names[0] == root
+      is_tree(parents) and names[0] == root and parents[0] == 0
     }
 
     invariant names.is_empty() or every entry in waiting {
@@ -261,11 +262,8 @@ pub fn Tree.parent(self, category: Str) -> Str? fails UnknownCategory {
   if number == 0 { none } else { @layout.names[@layout.parents[number]] }
 }
 
-// Whether this is a category's name, and its parent's.
 internal spec fn Tree.has_link(self, link: (Text, Text)) -> Bool {
-  any at in 1..@size() {
-    @categories()[at] == link.0 and @categories()[@parents()[at]] == link.1
-  }
+  has_link(@categories(), @parents(), link)
 }
 
 internal fn Tree.number(self, category: Str) -> Size fails UnknownCategory {
@@ -302,5 +300,26 @@ internal fn Tree.depths(self) -> List<Int> {
 
 // The same as `==`, but much faster, since it leaves out the index of names.
 internal fn Tree.matches(self, other: Tree) -> Bool {
+  claim result == (self == other)
+
   @parents() == other.parents() and @categories() == other.categories()
+}
+
+// Two trees are equal exactly when they have the same root and links, however they were made.
+pub proof fn links_decide_equality(a: Tree, b: Tree) {
+  claim (a == b)
+    == (a.categories()[0] == b.categories()[0]
+      and every link: (Text, Text) { a.has_link(link) == b.has_link(link) })
+
+  if a.categories()[0] == b.categories()[0]
+      and every link: (Text, Text) { a.has_link(link) == b.has_link(link) } {
+    outlines_agree(
+      a.categories(),
+      a.parents(),
+      b.categories(),
+      b.parents(),
+      max(a.size(), b.size()),
+    )
+    prove a.categories() == b.categories() and a.parents() == b.parents()
+  }
 }
