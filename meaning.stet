@@ -71,6 +71,11 @@ pub spec fn total_in(parents: [Int], counts: [Int], category: Int) -> Int {
     + if is_inside(parents, last, category) { counts[last] } else { 0 }
 }
 
+// How many items some (category, count) entries record under exactly this name.
+pub spec fn recorded_as(entries: [(Text, Int)], name: Str) -> Int {
+  entries.sum(entry => if entry.0 == name { entry.1 } else { 0 })
+}
+
 // One item, with the category that each of two descriptions gives it.
 pub spec data Item { detailed: Int, broad: Int }
 pub spec data Pairing { items: List<Item> }

@@ -6,7 +6,9 @@ pub module
 must only panic explicitly
 must terminate
 
-import ./meaning { allows_at_most, could_detail, covers, depth_of, need_at_least, total_in }
+import ./meaning {
+  allows_at_most, could_detail, covers, depth_of, need_at_least, recorded_as, total_in,
+}
 import ./proofs/merging {
   children_need, merge_details_both, merge_is_broadest, need_in, need_is_a_minimum, own_need,
   shared_items_fit,
@@ -59,11 +61,23 @@ TooManyItems is Shown {
 // specific category that it's known by. Entries for the same category add up.
 pub fn Tally.new(tree: Tree, entries: [(Text, Int)]) -> Tally
     fails UnknownCategory | NegativeCount | TooManyItems {
-  claim if succeeds { result.total() == entries.sum(entry => entry.1) }
+  claim succeeds
+    == (entries.all(entry => tree.has(entry.0) and entry.1 >= 0)
+      and entries.sum(entry => entry.1) <= Int.max_value())
+  claim if succeeds {
+    identical(result.tree, tree) and result.total() == entries.sum(entry => entry.1)
+  }
+
+  claim if succeeds {
+    every name in tree.categories() { result.count(name) == recorded_as(entries, name) }
+  }
 
   var counts = List<Count>.filled(tree.size(), 0), total = 0
-  for (category, count) in entries {
+  for done, (category, count) in entries {
     invariant counts.size == tree.size() and counts.sum() == total
+    invariant every at, name in tree.categories() {
+      counts[at] == recorded_as(entries[..done], name)
+    }
 
     number = tree.number(category)
     if count < 0 { fail NegativeCount { category, count } }
@@ -99,10 +113,19 @@ fn Tally.of_counts(tree: Tree, take counts: List<Count>) -> Tally {
   Tally { tree, counts, totals }
 }
 
-pub fn Tally.total(self) -> Count { @totals[0] }
+pub fn Tally.total(self) -> Count {
+  claim result == @counts.sum()
+
+  @totals[0]
+}
 
 // The number of items that are known by this category and nothing more specific.
 pub fn Tally.count(self, category: Str) -> Count fails UnknownCategory {
+  claim succeeds == @tree.has(category)
+  claim every at, name in @tree.categories() {
+    if name == category { succeeds and result == @counts[at] }
+  }
+
   @counts[@tree.number(category)]
 }
 
@@ -138,12 +161,56 @@ pub fn Tally.at_most(self, category: Str) -> Count fails UnknownCategory {
 
 // Lists the counts that aren't 0, in the tree's order and in the form that `Tally.new` takes.
 pub fn Tally.entries(self) -> List<(Text, Int)> {
+  claim every entry in result {
+    entry.1 > 0 and @tree.has(entry.0) and @count(entry.0) == entry.1
+  }
+
+  claim every at in 1..result.size { @tree.number(result[at - 1].0) < @tree.number(result[at].0) }
+
+  // No item is left out, or listed under another name.
+  claim result.sum(entry => entry.1) == @total()
+  claim every name in @tree.categories() { recorded_as(result, name) == @count(name) }
+
   var entries = List<(Text, Int)>()
   for number, count in @counts {
+    invariant every entry in entries {
+      entry.1 > 0 and @count(entry.0) == entry.1 and @tree.number(entry.0) < number
+    }
+
+    invariant every at in 1..entries.size {
+      @tree.number(entries[at - 1].0) < @tree.number(entries[at].0)
+    }
+
+    invariant entries.sum(entry => entry.1) == @counts[..number].sum()
+    invariant every at, name in @tree.categories() {
+      recorded_as(entries, name) == if at < number { @counts[at] } else { 0 }
+    }
+
     if count > 0 { entries.push((@tree.categories()[number], count)) }
   }
 
   entries
+}
+
+// A tally can be stored as its entries, and made again from them.
+pub proof fn entries_remake_the_tally(tally: Tally) {
+  claim Tally.new(tally.tree, tally.entries()) == tally
+
+  if tally.entries() returns entries {
+    prove entries.all(entry => tally.tree.has(entry.0) and entry.1 >= 0)
+    prove entries.sum(entry => entry.1) <= Int.max_value()
+    if Tally.new(tally.tree, entries) returns remade {
+      prove every at, name in tally.tree.categories() {
+        remade.counts[at] == remade.count(name) and tally.counts[at] == tally.count(name)
+      }
+
+      prove every at in 0..tally.tree.size() { remade.counts[at] == tally.counts[at] } by {
+        prove remade.count(tally.tree.categories()[at]) == tally.count(tally.tree.categories()[at])
+      }
+
+      prove remade.counts == tally.counts
+    }
+  }
 }
 
 // Two tallies can only be combined or compared if their trees have the same root and links.
