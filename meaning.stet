@@ -103,6 +103,15 @@ pub spec fn covers(parents: [Int], more: [Int], fewer: [Int]) -> Bool {
 
 pub spec data Description { counts: List<Int> }
 
+// Whether at least `least` of these items are in the category, whatever they really are.
+pub spec fn has_at_least(parents: [Int], counts: [Int], category: Int, least: Int) -> Bool {
+  every truth: Description {
+    if are_counts(parents, truth.counts) and could_detail(parents, truth.counts, counts) {
+      total_in(parents, truth.counts, category) >= least
+    }
+  }
+}
+
 // Whether no more than `limit` of these items can be in the category, whatever they really are.
 pub spec fn allows_at_most(parents: [Int], counts: [Int], category: Int, limit: Int) -> Bool {
   every truth: Description {

@@ -7,14 +7,17 @@ must only panic explicitly
 must terminate
 
 import ./meaning {
-  allows_at_most, could_detail, covers, depth_of, need_at_least, recorded_as, total_in,
+  allows_at_most, could_detail, covers, depth_of, has_at_least, need_at_least, recorded_as,
+  total_in,
 }
 import ./proofs/merging {
   children_need, merge_details_both, merge_is_broadest, need_in, need_is_a_minimum, own_need,
   shared_items_fit,
 }
 import ./proofs/pairing { totals_decide }
-import ./proofs/room { count_above, room_in, room_is_a_limit, room_is_in_range }
+import ./proofs/room {
+  count_above, room_can_be_filled, room_in, room_is_a_limit, room_is_in_range, total_is_the_fewest,
+}
 import ./proofs/totals {
   children_fit, children_total, only_its_total_falls, root_total_is_sum, total_splits,
 }
@@ -131,7 +134,15 @@ pub fn Tally.count(self, category: Str) -> Count fails UnknownCategory {
 
 // The number of items that are certainly in this category, including those in its subcategories.
 pub fn Tally.at_least(self, category: Str) -> Count fails UnknownCategory {
-  @totals[@tree.number(category)]
+  claim succeeds == @tree.has(category)
+  claim if succeeds {
+    has_at_least(@tree.parents(), @counts, @tree.number(category), result)
+      and not has_at_least(@tree.parents(), @counts, @tree.number(category), result + 1)
+  }
+
+  at = @tree.number(category)
+  proof total_is_the_fewest(@tree.parents(), @counts, at)
+  @totals[at]
 }
 
 // The number of items that could be in this category. That also has those that are known only by a
@@ -140,12 +151,14 @@ pub fn Tally.at_most(self, category: Str) -> Count fails UnknownCategory {
   claim succeeds == @tree.has(category)
   claim if succeeds {
     allows_at_most(@tree.parents(), @counts, @tree.number(category), result)
+      and not allows_at_most(@tree.parents(), @counts, @tree.number(category), result - 1)
   }
 
   var at = @tree.number(category)
   var most = @totals[at]
   spec room = room_in(@tree.parents(), @counts, at)
   proof room_is_a_limit(@tree.parents(), @counts, at)
+  proof room_can_be_filled(@tree.parents(), @counts, at)
   proof room_is_in_range(@tree.parents(), @counts, at)
   while at > 0 {
     decreases at

@@ -1,9 +1,9 @@
-// Lemmas on the most items that a description lets a category have.
+// Lemmas on the fewest and the most items that a description lets a category have.
 import ../meaning {
-  Description, allows_at_most, are_counts, could_detail, covers, is_tree, total_in,
+  Description, allows_at_most, are_counts, could_detail, covers, has_at_least, is_tree, total_in,
 }
 import ./pairing { totals_decide }
-import ./totals { children_fit, children_total, root_total_is_sum, total_splits }
+import ./totals { children_fit, children_total, one_count_changes, root_total_is_sum, total_splits }
 
 // The items that are known only by a category that's broader than this one.
 pub spec fn count_above(parents: [Int], counts: [Int], category: Int) -> Int {
@@ -28,6 +28,85 @@ pub proof fn room_is_a_limit(parents: [Int], counts: [Int], category: Int) {
   } by {
     totals_decide(parents, truth.counts, counts)
     detail_stays_in_room(parents, truth.counts, counts, category)
+  }
+}
+
+pub proof fn total_is_the_fewest(parents: [Int], counts: [Int], category: Int) {
+  require is_tree(parents), are_counts(parents, counts), 0 <= category < parents.size
+  claim has_at_least(parents, counts, category, total_in(parents, counts, category))
+  claim not has_at_least(parents, counts, category, total_in(parents, counts, category) + 1)
+
+  prove every truth: Description {
+    if are_counts(parents, truth.counts) and could_detail(parents, truth.counts, counts) {
+      total_in(parents, truth.counts, category) >= total_in(parents, counts, category)
+    }
+  } by {
+    totals_decide(parents, truth.counts, counts)
+  }
+
+  // The items may be no more specific than they were recorded.
+  could_be(parents, counts, Description { counts }, category)
+}
+
+pub proof fn room_can_be_filled(parents: [Int], counts: [Int], category: Int) {
+  require is_tree(parents), are_counts(parents, counts), 0 <= category < parents.size
+  claim not allows_at_most(parents, counts, category, room_in(parents, counts, category) - 1)
+
+  pushing_down_fills_room(parents, counts, category)
+  could_be(
+    parents,
+    counts,
+    Description { counts: pushed_down(parents, counts, category) },
+    category,
+  )
+}
+
+// One way that the items could be rules out any limit that it breaks.
+proof fn could_be(parents: [Int], counts: [Int], truth: Description, category: Int) {
+  require is_tree(parents), are_counts(parents, counts), are_counts(parents, truth.counts)
+  require truth.counts.sum() == counts.sum(), covers(parents, truth.counts, counts)
+  claim not has_at_least(parents, counts, category, total_in(parents, truth.counts, category) + 1)
+  claim not allows_at_most(parents, counts, category, total_in(parents, truth.counts, category) - 1)
+
+  totals_decide(parents, truth.counts, counts)
+}
+
+// The counts if every item that's known only by a broader category turns out to be in this one.
+spec fn pushed_down(parents: [Int], counts: [Int], category: Int) -> List<Int> {
+  require is_tree(parents), counts.size == parents.size, 0 <= category < parents.size
+  decreases category
+  claim result.size == counts.size
+
+  if category == 0 { return counts }
+  parent = parents[category]
+  above = pushed_down(parents, counts, parent)
+  above.with_item_at(parent, 0).with_item_at(category, above[category] + above[parent])
+}
+
+proof fn pushing_down_fills_room(parents: [Int], counts: [Int], category: Int) {
+  require is_tree(parents), are_counts(parents, counts), 0 <= category < parents.size
+  decreases category
+
+  spec pushed = pushed_down(parents, counts, category)
+
+  claim are_counts(parents, pushed) and pushed.sum() == counts.sum()
+  claim covers(parents, pushed, counts)
+  claim pushed[category] == counts[category] + count_above(parents, counts, category)
+  claim every at in category + 1..parents.size { pushed[at] == counts[at] }
+  claim total_in(parents, pushed, category) >= room_in(parents, counts, category)
+
+  if category > 0 {
+    parent = parents[category]
+    pushing_down_fills_room(parents, counts, parent)
+    above = pushed_down(parents, counts, parent)
+    emptied = above.with_item_at(parent, 0)
+    prove every at in 0..parents.size {
+      total_in(parents, pushed, at)
+        == total_in(parents, above, at) + if at == category { above[parent] } else { 0 }
+    } by {
+      one_count_changes(parents, above, emptied, parent, at)
+      one_count_changes(parents, emptied, pushed, category, at)
+    }
   }
 }
 
