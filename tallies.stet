@@ -11,8 +11,8 @@ import ./meaning {
   total_in,
 }
 import ./proofs/merging {
-  children_need, merge_details_both, merge_is_broadest, need_in, need_is_a_minimum, own_need,
-  shared_items_fit,
+  children_need, has_room, limits_are_tight, merge_details_both, merge_is_broadest, need_in,
+  need_is_a_minimum, own_need, shared_items_fit,
 }
 import ./proofs/pairing { totals_decide }
 import ./proofs/room {
@@ -355,6 +355,21 @@ spec fn Conflict.is_real(self, a: Tally, b: Tally, at: Int) -> Bool {
       or allows_at_most(parents, b.counts, at, @room))
 }
 
+// Whether `needed` is the fewest items that would do, and each tally can fill all of `room`.
+spec fn Conflict.is_exact(self, a: Tally, b: Tally, at: Int) -> Bool {
+  parents = a.tree.parents()
+  not need_at_least(parents, a.counts, b.counts, at, @needed + 1)
+    and not allows_at_most(parents, a.counts, at, @room - 1)
+    and not allows_at_most(parents, b.counts, at, @room - 1)
+}
+
+// Whether every category that comes after this one in the outline can fit.
+spec fn all_fit_after(a: Tally, b: Tally, at: Int) -> Bool {
+  every later in at + 1..a.tree.size() {
+    every conflict: Conflict { not conflict.is_real(a, b, later) }
+  }
+}
+
 // Merges two descriptions of the same items, such as two people's counts of one flock. The result
 // has all the detail of both, and no more.
 pub fn Tally.reconcile(self, other: Tally) -> Tally fails DifferentTrees | Conflict {
@@ -375,7 +390,11 @@ pub fn Tally.reconcile(self, other: Tally) -> Tally fails DifferentTrees | Confl
   }
 
   claim if fails Conflict(conflict) {
-    any at in 0..@tree.size() { conflict.is_real(self, other, at) }
+    any at in 0..@tree.size() {
+      conflict.is_real(self, other, at)
+        and conflict.is_exact(self, other, at)
+        and all_fit_after(self, other, at)
+    }
   }
 
   if not @tree.matches(other.tree) { fail DifferentTrees {} }
@@ -394,8 +413,7 @@ pub fn Tally.reconcile(self, other: Tally) -> Tally fails DifferentTrees | Confl
       counts[at] == own_need(parents, @counts, other.counts, at)
     }
 
-    invariant category > 0
-      or need_in(parents, @counts, other.counts, 0) <= min(@total(), other.total())
+    invariant every at in category..parents.size { has_room(parents, @counts, other.counts, at) }
 
     // Both tallies may be describing the same items here, so this is a maximum and not a sum. But
     // an item can't be in two subcategories, so what those need does add up.
@@ -413,6 +431,8 @@ pub fn Tally.reconcile(self, other: Tally) -> Tally fails DifferentTrees | Confl
         shared_items_fit(parents, @counts, other.counts, truth.counts, category)
       }
 
+      proof limits_are_tight(parents, @counts, other.counts, category, needed + 1, room - 1)
+      proof room_rules_out_conflicts(self, other, category)
       fail Conflict { category: @tree.categories()[category], needed, room }
     }
 
@@ -430,6 +450,21 @@ pub fn Tally.reconcile(self, other: Tally) -> Tally fails DifferentTrees | Confl
   }
 
   Tally.of_counts(@tree, counts)
+}
+
+proof fn room_rules_out_conflicts(a: Tally, b: Tally, at: Int) {
+  require a.tree == b.tree, at >= 0
+  require every later in at + 1..a.tree.size() {
+    has_room(a.tree.parents(), a.counts, b.counts, later)
+  }
+
+  claim all_fit_after(a, b, at)
+
+  prove every later in at + 1..a.tree.size() {
+    every conflict: Conflict { not conflict.is_real(a, b, later) }
+  } by {
+    limits_are_tight(a.tree.parents(), a.counts, b.counts, later, conflict.needed, conflict.room)
+  }
 }
 
 // What `at_most` says of every category, in one pass.

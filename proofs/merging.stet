@@ -1,9 +1,9 @@
 // Lemmas on the fewest items that two descriptions let a category have.
 import ../meaning {
-  Description, are_counts, could_detail, covers, is_tree, need_at_least, total_in,
+  Description, allows_at_most, are_counts, could_detail, covers, is_tree, need_at_least, total_in,
 }
 import ./pairing { totals_decide }
-import ./room { detail_stays_in_room, room_in }
+import ./room { detail_stays_in_room, room_can_be_filled, room_in }
 import ./totals { children_total, root_total_is_sum, total_splits }
 
 // What a category's children need together, leaving out those numbered below `from`.
@@ -27,6 +27,11 @@ pub spec fn own_need(parents: [Int], a: [Int], b: [Int], category: Int) -> Int {
   need_in(parents, a, b, category) - children_need(parents, a, b, category, category + 1)
 }
 
+pub spec fn has_room(parents: [Int], a: [Int], b: [Int], category: Int) -> Bool {
+  need_in(parents, a, b, category)
+    <= min(room_in(parents, a, category), room_in(parents, b, category))
+}
+
 // Counts that are each category's own need are a version of both descriptions.
 pub proof fn merge_details_both(parents: [Int], a: [Int], b: [Int], merged: [Int]) {
   require is_tree(parents),
@@ -39,13 +44,7 @@ pub proof fn merge_details_both(parents: [Int], a: [Int], b: [Int], merged: [Int
   claim could_detail(parents, merged, a) and could_detail(parents, merged, b)
   claim every at in 0..parents.size { total_in(parents, merged, at) == need_in(parents, a, b, at) }
 
-  prove every at in 0..parents.size {
-    total_in(parents, merged, at) == need_in(parents, a, b, at)
-  } by {
-    merge_meets_needs(parents, a, b, merged, at, at + 1)
-    total_splits(parents, merged, at, at + 1)
-  }
-
+  merge_has_what_is_needed(parents, a, b, merged)
   root_total_is_sum(parents, a)
   root_total_is_sum(parents, b)
   root_total_is_sum(parents, merged)
@@ -90,6 +89,40 @@ pub proof fn need_is_a_minimum(parents: [Int], a: [Int], b: [Int], category: Int
   }
 }
 
+// `need_in` is the highest minimum that holds, and `room_in` is the lowest maximum.
+pub proof fn limits_are_tight(
+  parents: [Int],
+  a: [Int],
+  b: [Int],
+  category: Int,
+  needed: Int,
+  room: Int,
+) {
+  require is_tree(parents), are_counts(parents, a), are_counts(parents, b)
+  require 0 <= category < parents.size
+  claim if need_at_least(parents, a, b, category, needed) {
+    needed <= need_in(parents, a, b, category)
+  }
+
+  claim if allows_at_most(parents, a, category, room) { room >= room_in(parents, a, category) }
+  claim if allows_at_most(parents, b, category, room) { room >= room_in(parents, b, category) }
+
+  need_can_be_met(parents, a, b, category)
+  room_can_be_filled(parents, a, category)
+  room_can_be_filled(parents, b, category)
+}
+
+proof fn need_can_be_met(parents: [Int], a: [Int], b: [Int], category: Int) {
+  require is_tree(parents), 0 <= category < parents.size
+  claim not need_at_least(parents, a, b, category, need_in(parents, a, b, category) + 1)
+
+  both = Description { counts: range_list(0, parents.size).map(at => own_need(parents, a, b, at)) }
+  merge_has_what_is_needed(parents, a, b, both.counts)
+  prove are_counts(parents, both.counts)
+    and covers(parents, both.counts, a)
+    and covers(parents, both.counts, b)
+}
+
 // If some items satisfy both descriptions, then each has room for what any category needs.
 pub proof fn shared_items_fit(parents: [Int], a: [Int], b: [Int], truth: [Int], category: Int) {
   require is_tree(parents),
@@ -99,8 +132,7 @@ pub proof fn shared_items_fit(parents: [Int], a: [Int], b: [Int], truth: [Int], 
   require could_detail(parents, truth, a),
     could_detail(parents, truth, b),
     0 <= category < parents.size
-  claim need_in(parents, a, b, category)
-    <= min(room_in(parents, a, category), room_in(parents, b, category))
+  claim has_room(parents, a, b, category)
 
   // The real items are at least what the category needs.
   totals_decide(parents, truth, a)
@@ -139,6 +171,17 @@ proof fn covering_meets_children_need(
     covering_meets_children_need(parents, a, b, both, category, from + 1)
     covering_meets_children_need(parents, a, b, both, from, from + 1)
     total_splits(parents, both, from, from + 1)
+  }
+}
+
+proof fn merge_has_what_is_needed(parents: [Int], a: [Int], b: [Int], merged: [Int]) {
+  require is_tree(parents), merged.size == parents.size
+  require every at, count in merged { count == own_need(parents, a, b, at) }
+  claim every at in 0..parents.size {
+    total_in(parents, merged, at) == need_in(parents, a, b, at)
+  } by {
+    merge_meets_needs(parents, a, b, merged, at, at + 1)
+    total_splits(parents, merged, at, at + 1)
   }
 }
 
