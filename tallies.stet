@@ -2,6 +2,8 @@
 
 pub module
 
+part laws
+
 // No count, however large, may crash the program that imports this, and no links may hang it.
 must only panic explicitly
 must terminate
@@ -20,6 +22,7 @@ import ./proofs/room {
 }
 import ./proofs/totals {
   children_fit, children_total, only_its_total_falls, root_total_is_sum, total_splits,
+  totals_fix_counts,
 }
 import ./tree as trees
 
@@ -203,27 +206,6 @@ pub fn Tally.entries(self) -> List<(Text, Int)> {
   }
 
   entries
-}
-
-// A tally can be stored as its entries, and made again from them.
-pub proof fn entries_remake_the_tally(tally: Tally) {
-  claim Tally.new(tally.tree, tally.entries()) == tally
-
-  if tally.entries() returns entries {
-    prove entries.all(entry => tally.tree.has(entry.0) and entry.1 >= 0)
-    prove entries.sum(entry => entry.1) <= Int.max_value()
-    if Tally.new(tally.tree, entries) returns remade {
-      prove every at, name in tally.tree.categories() {
-        remade.counts[at] == remade.count(name) and tally.counts[at] == tally.count(name)
-      }
-
-      prove every at in 0..tally.tree.size() { remade.counts[at] == tally.counts[at] } by {
-        prove remade.count(tally.tree.categories()[at]) == tally.count(tally.tree.categories()[at])
-      }
-
-      prove remade.counts == tally.counts
-    }
-  }
 }
 
 // Two tallies can only be combined or compared if their trees have the same root and links.

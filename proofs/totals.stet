@@ -1,5 +1,5 @@
 // Lemmas on how a category's total relates to its counts, and to its children's totals.
-import ../meaning { are_counts, is_inside, is_tree, total_in }
+import ../meaning { are_counts, covers, is_inside, is_tree, total_in }
 
 // The sum of the totals of a category's children, leaving out those numbered below `from`.
 pub spec fn children_total(parents: [Int], counts: [Int], category: Int, from: Int) -> Int {
@@ -173,4 +173,24 @@ pub proof fn children_fit(parents: [Int], counts: [Int], child: Int) {
   children_total_is_a_count(parents, counts, parents[child], child + 1)
   children_total_grows(parents, counts, child, 1)
   total_splits(parents, counts, parents[child], 1)
+}
+
+pub proof fn totals_fix_counts(parents: [Int], a: [Int], b: [Int]) {
+  require is_tree(parents), are_counts(parents, a), are_counts(parents, b)
+  require covers(parents, a, b), covers(parents, b, a)
+  claim a == b
+
+  prove every at in 0..parents.size { a[at] == b[at] } by {
+    total_splits(parents, a, at, 1)
+    total_splits(parents, b, at, 1)
+    children_totals_agree(parents, a, b, at, 1)
+  }
+}
+
+proof fn children_totals_agree(parents: [Int], a: [Int], b: [Int], category: Int, from: Int) {
+  require covers(parents, a, b), covers(parents, b, a)
+  decreases parents.size - from
+  claim children_total(parents, a, category, from) == children_total(parents, b, category, from)
+
+  if from < parents.size { children_totals_agree(parents, a, b, category, from + 1) }
 }
