@@ -227,10 +227,11 @@ fn why_unreached(
       and path[path.size - 1] == name
       and follows_parents(Chain { names: path }, parent_of)
     invariant every each, _ in parent_of { unvisited.has(each) or path[..path.size - 1].has(each) }
+    invariant every each in unvisited { parent_of.has(each) }
     invariant not reached.has(name)
     invariant name == start or any _, parent in parent_of { parent == name }
 
-    name = parent_of.get(name) else panic("every unvisited category has a link")
+    name = parent_of[name]
     spec path = path + [name]
   }
 
