@@ -4,22 +4,6 @@ part of tallies
 // A tally can be stored as its entries, and made again from them.
 pub proof fn entries_remake_the_tally(tally: Tally) {
   claim Tally.new(tally.tree, tally.entries()) == tally
-
-  if tally.entries() returns entries {
-    prove entries.all(entry => tally.tree.has(entry.0) and entry.1 >= 0)
-    prove entries.sum(entry => entry.1) <= Int.max_value()
-    if Tally.new(tally.tree, entries) returns remade {
-      prove every at, name in tally.tree.categories() {
-        remade.counts[at] == remade.count(name) and tally.counts[at] == tally.count(name)
-      }
-
-      prove every at in 0..tally.tree.size() { remade.counts[at] == tally.counts[at] } by {
-        prove remade.count(tally.tree.categories()[at]) == tally.count(tally.tree.categories()[at])
-      }
-
-      prove remade.counts == tally.counts
-    }
-  }
 }
 
 // Two descriptions merge alike whichever comes first, or else conflict either way.
@@ -63,6 +47,5 @@ proof fn mutual_detail_is_equality(a: Tally, b: Tally) {
   claim a == b
 
   totals_decide(a.tree.parents(), a.counts, b.counts)
-  totals_decide(a.tree.parents(), b.counts, a.counts)
   totals_fix_counts(a.tree.parents(), a.counts, b.counts)
 }

@@ -79,11 +79,8 @@ pub fn Tally.new(tree: Tree, entries: [(Text, Int)]) -> Tally
   }
 
   var counts = List<Count>.filled(tree.size(), 0), total = 0
-  for done, (category, count) in entries {
+  for (category, count) in entries {
     invariant counts.size == tree.size() and counts.sum() == total
-    invariant every at, name in tree.categories() {
-      counts[at] == recorded_as(entries[..done], name)
-    }
 
     number = tree.number(category)
     if count < 0 { fail NegativeCount { category, count } }

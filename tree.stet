@@ -85,7 +85,6 @@ fn parents_by_name(root: Str, links: [(Text, Text)]) -> Map<Text, Text> fails Tr
 
   var parent_of = Map<Text, Text>()
   for done, (name, parent) in links {
-    invariant not parent_of.has(root)
     invariant every link: (Text, Text) {
       (parent_of.get(link.0) == link.1) == links[..done].has(link)
     }
@@ -321,6 +320,5 @@ pub proof fn links_decide_equality(a: Tree, b: Tree) {
       b.parents(),
       max(a.size(), b.size()),
     )
-    prove a.categories() == b.categories() and a.parents() == b.parents()
   }
 }

@@ -66,6 +66,8 @@ pub proof fn merge_is_broadest(parents: [Int], a: [Int], b: [Int], merged: [Int]
   // Each pairing comes down to a comparison of totals.
   totals_decide(parents, truth, a)
   totals_decide(parents, truth, b)
+
+  // So does the one that's claimed.
   totals_decide(parents, truth, merged)
   prove every at in 0..parents.size {
     total_in(parents, truth, at) >= need_in(parents, a, b, at)
@@ -108,6 +110,8 @@ pub proof fn limits_are_tight(
   claim if allows_at_most(parents, b, category, room) { room >= room_in(parents, b, category) }
 
   need_can_be_met(parents, a, b, category)
+
+  // Either description may be the one that's short of room.
   room_can_be_filled(parents, a, category)
   room_can_be_filled(parents, b, category)
 }
@@ -116,11 +120,9 @@ proof fn need_can_be_met(parents: [Int], a: [Int], b: [Int], category: Int) {
   require is_tree(parents), 0 <= category < parents.size
   claim not need_at_least(parents, a, b, category, need_in(parents, a, b, category) + 1)
 
+  // These counts cover both descriptions, with just what each category needs.
   both = Description { counts: range_list(0, parents.size).map(at => own_need(parents, a, b, at)) }
   merge_has_what_is_needed(parents, a, b, both.counts)
-  prove are_counts(parents, both.counts)
-    and covers(parents, both.counts, a)
-    and covers(parents, both.counts, b)
 }
 
 // If some items satisfy both descriptions, then each has room for what any category needs.

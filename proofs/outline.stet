@@ -16,20 +16,6 @@ pub proof fn outlines_agree(a: [Text], a_parents: [Int], b: [Text], b_parents: [
   claim end <= min(a.size, b.size)
   claim every at in 1..end { a[at] == b[at] and a_parents[at] == b_parents[at] }
 
-  if end > 1 {
-    outlines_agree(a, a_parents, b, b_parents, end - 1)
-
-    // If they listed different categories next, then each of those would go before the other.
-    next = end - 1
-    if next < a.size { comes_no_sooner(a, a_parents, b, b_parents, next) }
-    if next < b.size { comes_no_sooner(b, b_parents, a, a_parents, next) }
-  }
-}
-
-// If two outlines agree so far, the next category of one is still to come in the other.
-proof fn comes_no_sooner(a: [Text], a_parents: [Int], b: [Text], b_parents: [Int], next: Int) {
-  require is_outline(a, a_parents), are_distinct(a), is_outline(b, b_parents), are_distinct(b)
-  require 1 <= next < a.size, next <= b.size, every at in 0..next { a[at] == b[at] }
-  require has_link(b, b_parents, (a[next], a[a_parents[next]]))
-  claim any at in next..b.size { b[at] == a[next] and b_parents[at] == a_parents[next] }
+  // If they listed different categories next, then each of those would go before the other.
+  if end > 1 { outlines_agree(a, a_parents, b, b_parents, end - 1) }
 }

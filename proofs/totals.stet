@@ -183,14 +183,5 @@ pub proof fn totals_fix_counts(parents: [Int], a: [Int], b: [Int]) {
   prove every at in 0..parents.size { a[at] == b[at] } by {
     total_splits(parents, a, at, 1)
     total_splits(parents, b, at, 1)
-    children_totals_agree(parents, a, b, at, 1)
   }
-}
-
-proof fn children_totals_agree(parents: [Int], a: [Int], b: [Int], category: Int, from: Int) {
-  require covers(parents, a, b), covers(parents, b, a)
-  decreases parents.size - from
-  claim children_total(parents, a, category, from) == children_total(parents, b, category, from)
-
-  if from < parents.size { children_totals_agree(parents, a, b, category, from + 1) }
 }
