@@ -146,6 +146,9 @@ fn lay_out(root: Str, parent_of: Map<Text, Text>) -> Layout {
   var waiting: List<(Text, Size)> = [(root, 0)]
   while waiting.pop() is some((name, parent)) {
     decreases (children_of.size, waiting.size)
+    invariant every each, children in children_of { are_children(children, each, parent_of) }
+
+    // What's numbered so far is an outline of some of the links, with its index.
     invariant names.size == parents.size
     invariant if names.is_empty() {
       waiting.size == 1 and waiting[0].0 == root and waiting[0].1 == 0
@@ -153,12 +156,16 @@ fn lay_out(root: Str, parent_of: Map<Text, Text>) -> Layout {
       is_tree(parents) and names[0] == root and parents[0] == 0
     }
 
+    invariant names.is_empty() or is_outline(names, parents)
+    invariant every at in 1..names.size { parent_of.get(names[at]) == names[parents[at]] }
+    invariant every known, at in numbers { names.get(at) == known }
+    invariant every at, known in names { numbers.get(known) == at }
+
+    // The stack holds children of those categories, and will pop them in the outline's order.
     invariant names.is_empty() or every entry in waiting {
       entry.1 < names.size and parent_of.get(entry.0) == names[entry.1]
     }
 
-    invariant every each, children in children_of { are_children(children, each, parent_of) }
-    invariant every at in 1..names.size { parent_of.get(names[at]) == names[parents[at]] }
     invariant every upper, entry in waiting {
       every lower in 0..upper { goes_before(entry, waiting[lower]) }
     }
@@ -167,9 +174,7 @@ fn lay_out(root: Str, parent_of: Map<Text, Text>) -> Layout {
       every at in entry.1 + 1..names.size { goes_before((names[at], parents[at]), entry) }
     }
 
-    invariant names.is_empty() or is_outline(names, parents)
-    invariant every known, at in numbers { names.get(at) == known }
-    invariant every at, known in names { numbers.get(known) == at }
+    // No link is forgotten.
     invariant every child, its_parent in parent_of {
       if numbers.get(its_parent) is some(at) {
         numbers.has(child) or waiting.has((child, at))
@@ -281,7 +286,7 @@ internal spec fn Tree.is_among(self, number: Int, names: [Text]) -> Bool {
 
 internal fn Tree.size(self) -> Size { @layout.parents.size }
 
-// The number of each category's parent. The root's entry means nothing.
+// The number of each category's parent. The root has none, and its entry is always 0.
 internal fn Tree.parents(self) -> [Size] { @layout.parents }
 
 // How many levels each category is below the root.
