@@ -1,11 +1,16 @@
 // Runs every operation on trees of a million categories, which are as wide, as deep and as bushy as
 // they can be. Recursion would overflow the stack here, and quadratic work wouldn't finish.
-import tallies { Tally, Tree }
+import tallies { Conflict, Tally, Tree }
 
 const size = 1_000_000
 
 fn check(holds: Bool, what: Str) {
   if not holds { panic("wrong answer from {what}") }
+}
+
+fn conflict_between(a: Tally, b: Tally) -> Conflict? {
+  _ = a.reconcile(b) catch Conflict(conflict) { return conflict }
+  none
 }
 
 fn run(shape: Str, parent_of: fn(Int) -> Int) {
@@ -32,10 +37,27 @@ fn run(shape: Str, parent_of: fn(Int) -> Int) {
   check(coarse.reconcile(detailed) == detailed, "reconcile")
   check(detailed.entries().size == size - 1, "entries")
   Console.print("{shape}: built in {built - start}, and used in {Clock.monotonic() - built}")
+  check(
+    conflict_between(detailed, broad.add(broad))
+      == Conflict { category: "0", needed: 2 * (size - 1), room: size - 1 },
+    "a conflict",
+  )
+}
+
+// The links form one ring, which never leads to the root.
+fn refuse_cycle() {
+  links: List<(Text, Text)> = List.filled_by(size, n => ("{n}", "{(n + 1) % size}"))
+  _ = Tree.new("root", links) catch error {
+    check(error is :cycle(_), "a cycle")
+    return
+  }
+
+  panic("a cycle was accepted")
 }
 
 fn main() {
   run("wide", _ => 0)
   run("deep", n => n - 1)
   run("bushy", n => n / 2)
+  refuse_cycle()
 }
