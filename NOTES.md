@@ -10,7 +10,11 @@
 3. A tally is called a more detailed version of another exactly when their items can be paired off, each with one in the same category or a broader one.
 4. Two descriptions are merged exactly when the same items could satisfy both, and the merged tally is those items, with all the detail of each description.
 5. Merging makes no item more specific than the evidence allows: whatever the items really are, if they satisfy both descriptions, they satisfy the merged one.
-6. When two descriptions can't be merged, the category that's named really can't fit: they need more items in it than one of them has room for.
+6. When two descriptions can't be merged, the category that's named really can't fit: they need more items in it than one of them has room for. Both of those numbers are exact.
+7. A tree has just the root and links that it was given, and links are only refused for a fault that they really have.
+8. Tallies are only combined or compared if their trees have the same root and links.
+9. Recording, reading and listing a tally lose no item, invent none and move none to another name.
+10. `at_least` and `at_most` are the fewest and the most items that a category could really have.
 
 ## Other rules
 - A name is matched byte for byte, so "Duck" and "duck" are different categories. A name can only be used once in a tree.

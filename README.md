@@ -45,20 +45,29 @@ Tallies share their tree, and each takes 16 bytes for every category in it. Maki
 ## What's proved
 Here, some items *satisfy* a description if they can be paired off with its items, each with one in the same category or a broader one.
 
+- **A tree** has the root and the links that it was given, and no others, and `categories`, `has` and `parent` report them. Links are only refused for a fault that they really have, at the category that's named.
+- **The outline** that `categories` returns has each name once, depth first, with siblings in the order of their bytes.
+- **Two trees are equal** exactly when they have the same root and links, and a call fails with `DifferentTrees` exactly when they aren't.
+- **`Tally.new`** succeeds exactly when every name is in the tree, no count is negative and the total fits. Then `count` gives each name the sum of its entries, and `total` gives the sum of them all.
+- **`entries`** lists each count that isn't 0 once, under its own name, in the outline's order. Passing that list to `Tally.new` makes an equal tally.
+- **`at_least` and `at_most`** are exact. Any items that satisfy the tally have a number between the two in that category, and both limits can be reached.
 - **Adding** gives each category the sum of its two counts. On one tree, it only fails if the total is too large.
 - **Coarsening** keeps the total, and the original items satisfy the result. Each category that's kept has as many items inside it as before, and the others are left with none.
 - **`a.refines(b)`** is true exactly when `a`'s items satisfy `b`.
 - **Reconciling** on one tree succeeds exactly when some items satisfy both descriptions. The result has the same total as each, and satisfies both. It assumes nothing more: any items that satisfy both also satisfy the result.
-- **A conflict is real.** It takes at least `needed` items in the category to hold what both descriptions put there, one of them allows at most `room`, and that's fewer.
-- **`at_most`** is never too low.
+- **The order of reconciling** two or three descriptions changes neither whether they merge nor the merged tally.
+- **A conflict is real, and its numbers are exact.** `needed` is the fewest items in the category that could hold what both descriptions put there. `room` is the most that the stricter of them allows, and that's fewer. No later category in the outline has that problem, so none inside this one does.
 - No sum overflows, no index is out of range, and every call ends.
 
-meaning.stet defines the terms of these claims, and proofs/ has their lemmas.
+The proofs say nothing about time or running out of memory. They rest on the definitions in meaning.stet and the spec functions beside the claims, so read those to judge what's claimed. laws.stet has the rules that compare several calls on tallies, and proofs/ has the lemmas.
 
 ## What's only tested
-- That `Tree.new` builds the tree that its links describe, and refuses other links, and that different trees are told apart.
-- That `Tally.new` puts each count under its name, and that the calls which read or print a tally report it rightly.
-- That `at_most`, `needed` and `room` are as tight as they can be, and that no category inside a conflict's also fails to fit.
-- That the order of reconciling makes no difference.
+- How a tally or a failure prints.
+- Which failure `Tally.new` gives when it refuses some entries, and the name or count in the `UnknownCategory` or `NegativeCount` that a caller gets.
+- That swapping two descriptions gives the same conflict. With three, another order may name another category.
+- That a million categories take neither quadratic time nor too much stack.
 
-The tests compare the package with a model that tries every pairing of items, and run it on trees of a million categories.
+The tests also compare the package with a model that tries every pairing of items. It shares no definitions with the claims, so it checks those too.
+
+## What's checked at run time
+A negative depth for `coarsen_to_depth` isn't a `Size`, so it panics where the caller passes it.
