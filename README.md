@@ -59,7 +59,7 @@ Here, some items *satisfy* a description if they can be paired off with its item
 - **A conflict is real, and its numbers are exact.** `needed` is the fewest items in the category that could hold what both descriptions put there. `room` is the most that the stricter of them allows, and that's fewer. No later category in the outline has that problem, so none inside this one does.
 - No sum overflows, no index is out of range, and every call ends.
 
-The proofs say nothing about time or running out of memory. They rest on the definitions in meaning.stet and the spec functions beside the claims, so read those to judge what's claimed. laws.stet has the rules that compare several calls on tallies, and proofs/ has the lemmas.
+The proofs say nothing about time, running out of memory, or more categories than a Map can hold. They rest on the definitions in meaning.stet, the spec functions beside the claims and the tree's one-line getters, so read those to judge what's claimed. laws.stet has the rules that compare several calls on tallies, and proofs/ has the lemmas.
 
 ## What's only tested
 - How a tally or a failure prints.
