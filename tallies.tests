@@ -111,6 +111,11 @@ test "coarsening to a depth leaves broader items where they are" {
   expect field_count().coarsen_to_depth(99) == field_count()
 }
 
+test "a depth can be as large as any Int, as a caller who wants no limit would pass" {
+  depth = each(Size.largest() + 1, Int.max_value())
+  expect field_count().coarsen_to_depth(depth) == field_count()
+}
+
 test "a tally refines another if it only adds detail" {
   detailed = tally([("mallard", 3), ("teal", 3), ("duck", 1), ("gull", 1), ("bird", 1)])
   expect detailed.refines(field_count()) and not field_count().refines(detailed)
