@@ -1,6 +1,34 @@
 // Rules that compare several calls. Nothing calls these, and they're proved for all tallies.
 part of tallies
 
+// Every call returns or fails, whatever it's given, unless that's a negative depth. A function's
+// own claims can't say this, since they take its `require` clauses and parameter types for granted.
+pub proof fn calls_take_any_input(
+  tree: Tree,
+  a: Tally,
+  b: Tally,
+  name: Str,
+  names: [Text],
+  links: [(Text, Text)],
+  entries: [(Text, Int)],
+  depth: Int,
+) {
+  require 0 <= depth <= Int.max_value()
+  claim Tree.new(name, links) returns _ or Tree.new(name, links) fails _
+  claim tree.categories() returns _ and tree.has(name) returns _
+  claim tree.parent(name) returns _ or tree.parent(name) fails _
+  claim Tally.new(tree, entries) returns _ or Tally.new(tree, entries) fails _
+  claim a.total() returns _ and a.entries() returns _
+  claim a.count(name) returns _ or a.count(name) fails _
+  claim a.at_least(name) returns _ or a.at_least(name) fails _
+  claim a.at_most(name) returns _ or a.at_most(name) fails _
+  claim a.add(b) returns _ or a.add(b) fails _
+  claim a.coarsen(names) returns _ or a.coarsen(names) fails _
+  claim a.coarsen_to_depth(depth) returns _
+  claim a.refines(b) returns _ or a.refines(b) fails _
+  claim a.reconcile(b) returns _ or a.reconcile(b) fails _
+}
+
 // A tally can be stored as its entries, and made again from them.
 pub proof fn entries_remake_the_tally(tally: Tally) {
   claim Tally.new(tally.tree, tally.entries()) == tally
