@@ -31,6 +31,7 @@ pub type TreeError = trees.TreeError
 pub type UnknownCategory = trees.UnknownCategory
 
 pub type Count = Int where it >= 0
+pub type Depth = Int where it >= 0
 
 // Both lists are indexed by a category's number. `counts` has the items that are known by exactly
 // that category, and `totals` also has those in its subcategories, at any depth.
@@ -253,7 +254,7 @@ pub fn Tally.coarsen(self, categories: [Text]) -> Tally fails UnknownCategory {
 }
 
 // Keeps only the categories that are at most `depth` levels below the root.
-pub fn Tally.coarsen_to_depth(self, depth: Size) -> Tally {
+pub fn Tally.coarsen_to_depth(self, depth: Depth) -> Tally {
   claim @could_be_items_of(result) and result.total() == @total()
   claim every at in 1..@tree.size() {
     if depth_of(@tree.parents(), at) <= depth {
