@@ -216,3 +216,15 @@ test "a failure says what's wrong, and with which category" {
     == "\"brid\" is given as a parent, but isn't in the tree"
   expect "{TreeError.cycle("duck")}" == "\"duck\" is inside itself"
 }
+
+test "a failure is logged as a sentence" {
+  conflict = Conflict { category: "gull", needed: 4, room: 3 }
+  line: LogLine = "no merge: {conflict}"
+  expect line
+    == "no merge: \"gull\" can't fit: the tallies need 4 there, but one only has room for 3"
+}
+
+test "a name can't end its quotes, start a line or move the cursor" {
+  expect "{UnknownCategory { name: "owl\"\n\u{1b}[2J" }}"
+    == `the tree has no category "owl\x22\x0a\x1b[2J"`
+}
