@@ -228,3 +228,23 @@ test "a name can't end its quotes, start a line or move the cursor" {
   expect "{UnknownCategory { name: "owl\"\n\u{1b}[2J" }}"
     == `the tree has no category "owl\x22\x0a\x1b[2J"`
 }
+
+fn expect_sentence<Failure: Shown>(failure: Failure, names: Int) {
+  printed = "{failure}"
+  logged: LogLine = "{failure}"
+  expect logged == printed
+  expect not printed.chars.any(c => c.is_unsafe_to_print())
+  expect printed.count("\"") == 2 * names
+}
+
+test "any failure is one line, in a log too, with its name in quotes" (name: Text, count: Count) {
+  expect_sentence(TreeError.root_has_parent(name), names: 1)
+  expect_sentence(TreeError.two_parents(name), names: 1)
+  expect_sentence(TreeError.unknown_parent(name), names: 1)
+  expect_sentence(TreeError.cycle(name), names: 1)
+  expect_sentence(UnknownCategory { name }, names: 1)
+  expect_sentence(NegativeCount { category: name, count: -count - 1 }, names: 1)
+  expect_sentence(Conflict { category: name, needed: i128(count) + 1, room: count }, names: 1)
+  expect_sentence(TooManyItems {}, names: 0)
+  expect_sentence(DifferentTrees {}, names: 0)
+}
