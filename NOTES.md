@@ -22,3 +22,4 @@
 - Two trees are the same if they have the same root and links, even if they were made separately. A link may be repeated.
 - If several categories can't fit, a conflict names the last of them in the outline, so none of the others is inside it.
 - Every tally counts as a more detailed version of itself.
+- A failure shows a name in quotes, with any quote, backslash or control character escaped, and cuts it off after 1,000 bytes. The failure's field has the exact name.

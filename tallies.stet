@@ -24,7 +24,7 @@ import ./proofs/totals {
   children_fit, children_total, only_its_total_falls, root_total_is_sum, total_splits,
   totals_fix_counts,
 }
-import ./tree as trees
+import ./tree as trees { quoted }
 
 pub type Tree = trees.Tree
 pub type TreeError = trees.TreeError
@@ -52,8 +52,8 @@ Tally is Shown {
 pub data NegativeCount { category: Text, count: Int }
 
 NegativeCount is Shown {
-  fn text(self) -> Text {
-    "the count for \"{@category}\" is {@count}, which is negative"
+  fn text(self) -> LogLine {
+    "the count for {quoted(@category)} is {@count}, which is negative"
   }
 }
 
@@ -61,7 +61,7 @@ NegativeCount is Shown {
 pub data TooManyItems {}
 
 TooManyItems is Shown {
-  fn text(self) -> Text { "a tally can't hold more than {Int.max_value()} items" }
+  fn text(self) -> LogLine { "a tally can't hold more than {Int.max_value()} items" }
 }
 
 // Makes a tally from (category, count) entries. Each item belongs in just one entry, for the most
@@ -210,7 +210,7 @@ pub fn Tally.entries(self) -> List<(Text, Int)> {
 pub data DifferentTrees {}
 
 DifferentTrees is Shown {
-  fn text(self) -> Text { "the tallies have different category trees" }
+  fn text(self) -> LogLine { "the tallies have different category trees" }
 }
 
 // Pools two tallies of different items, such as the counts from two lakes.
@@ -320,8 +320,9 @@ pub fn Tally.refines(self, broad: Tally) -> Bool fails DifferentTrees {
 pub data Conflict { category: Text, needed: i128, room: Count }
 
 Conflict is Shown {
-  fn text(self) -> Text {
-    "\"{@category}\" can't fit: the tallies need {@needed} there, but one only has room for {@room}"
+  fn text(self) -> LogLine {
+    name = quoted(@category)
+    "{name} can't fit: the tallies need {@needed} there, but one only has room for {@room}"
   }
 }
 

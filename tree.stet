@@ -18,16 +18,20 @@ type Layout { names: List<Text>, numbers: Map<Text, Size>, parents: List<Size> }
 
 Layout is Equal
 
+// A name as a failure shows it. A LogLine always quotes and escapes the text that begins it, but
+// would leave a plain word bare in the middle of a sentence.
+internal fn quoted(name: Str) -> LogLine { "{name}" }
+
 // Why some links don't make a tree. Each case holds the name of the category that's at fault.
 pub type TreeError = root_has_parent(Text) | two_parents(Text) | unknown_parent(Text) | cycle(Text)
 
 TreeError is Shown {
-  fn text(self) -> Text {
+  fn text(self) -> LogLine {
     match self {
-      :root_has_parent(name) => "\"{name}\" is the root, so it can't have a parent"
-      :two_parents(name) => "\"{name}\" has two different parents"
-      :unknown_parent(name) => "\"{name}\" is given as a parent, but isn't in the tree"
-      :cycle(name) => "\"{name}\" is inside itself"
+      :root_has_parent(name) => "{quoted(name)} is the root, so it can't have a parent"
+      :two_parents(name) => "{quoted(name)} has two different parents"
+      :unknown_parent(name) => "{quoted(name)} is given as a parent, but isn't in the tree"
+      :cycle(name) => "{quoted(name)} is inside itself"
     }
   }
 }
@@ -49,7 +53,7 @@ spec fn TreeError.is_real(self, root: Str, links: [(Text, Text)]) -> Bool {
 pub data UnknownCategory { name: Text }
 
 UnknownCategory is Shown {
-  fn text(self) -> Text { "the tree has no category \"{@name}\"" }
+  fn text(self) -> LogLine { "the tree has no category {quoted(@name)}" }
 }
 
 // Makes a tree from its root and a (category, parent) link for each other category. The order of
