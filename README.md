@@ -57,7 +57,7 @@ Here, some items *satisfy* a description if they can be paired off with its item
 - **Reconciling** on one tree succeeds exactly when some items satisfy both descriptions. The result has the same total as each, and satisfies both. It assumes nothing more: any items that satisfy both also satisfy the result.
 - **The order of reconciling** two or three descriptions changes neither whether they merge nor the merged tally.
 - **A conflict is real, and its numbers are exact.** `needed` is the fewest items in the category that could hold what both descriptions put there. `room` is the most that the stricter of them allows, and that's fewer. No later category in the outline has that problem, so none inside this one does.
-- **Every call returns or fails,** whatever it's given, unless that's a negative depth. No sum overflows, and no index is out of range.
+- **Every call returns or fails,** whatever it's given, unless that's a negative depth. Nothing in the package panics, not even printing, so no sum overflows and no index is out of range.
 
 The proofs say nothing about time, running out of memory, or more categories than a Map can hold. They rest on the definitions in meaning.stet, the spec functions beside the claims and the tree's one-line getters, so read those to judge what's claimed. laws.stet has the rules that compare several calls on tallies, and proofs/ has the lemmas.
 
@@ -71,3 +71,5 @@ The tests also compare the package with a model that tries every pairing of item
 
 ## What's checked at run time
 A negative depth for `coarsen_to_depth` isn't a `Depth`, so it panics where the caller passes it. For a number from outside, use `Depth.of(n)`, which is none if it's negative.
+
+To prove that your own code can't panic, put `claim never panics` on the function that uses tallies. With a `must not panic` line in your program, Stet reports this package's guards as unproved.

@@ -5,7 +5,7 @@ pub module
 part laws
 
 // No count, however large, may crash the program that imports this, and no links may hang it.
-must only panic explicitly
+must not panic
 must terminate
 
 import ./meaning {
