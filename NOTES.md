@@ -20,6 +20,7 @@
 - A name is matched byte for byte, so "Duck" and "duck" are different categories. A name can only be used once in a tree.
 - Categories and entries are listed as an outline: each category before its subcategories, and siblings sorted by the bytes of their names.
 - Two trees are the same if they have the same root and links, even if they were made separately. A link may be repeated.
+- If several entries, or several names to keep, are at fault, the first is reported. An entry with an unknown name and a negative count is reported for its name.
 - If several categories can't fit, a conflict names the last of them in the outline, so none of the others is inside it.
 - Every tally counts as a more detailed version of itself.
 - A failure shows a name in quotes, with any quote, backslash or control character escaped, and cuts it off after 1,000 bytes. The failure's field has the exact name.

@@ -49,6 +49,7 @@ Here, some items *satisfy* a description if they can be paired off with its item
 - **The outline** that `categories` returns has each name once, depth first, with siblings in the order of their bytes.
 - **Two trees are equal** exactly when they have the same root and links, and a call fails with `DifferentTrees` exactly when they aren't.
 - **`Tally.new`** succeeds exactly when every name is in the tree, no count is negative and the total fits. Then `count` gives each name the sum of its entries, and `total` gives the sum of them all.
+- **A refusal is for a real fault.** An `UnknownCategory` has a name that the call was given and the tree lacks, and a `NegativeCount` has one of the negative entries. `TooManyItems` means that the positive counts add up to more than an Int holds.
 - **`entries`** lists each count that isn't 0 once, under its own name, in the outline's order. Passing that list to `Tally.new` makes an equal tally.
 - **`at_least` and `at_most`** are exact. Any items that satisfy the tally have a number between the two in that category, and both limits can be reached.
 - **Adding** gives each category the sum of its two counts. On one tree, it only fails if the total is too large.
@@ -63,7 +64,7 @@ The proofs say nothing about time, running out of memory, or more categories tha
 
 ## What's only tested
 - How a tally or a failure prints.
-- Which failure `Tally.new` gives when it refuses some entries, and the name or count in the `UnknownCategory` or `NegativeCount` that a caller gets.
+- That of several faults in some entries, or several unknown names, the first is reported.
 - That swapping two descriptions gives the same conflict. With three, another order may name another category.
 - That a million categories take neither quadratic time nor too much stack.
 

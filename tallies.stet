@@ -79,6 +79,17 @@ pub fn Tally.new(tree: Tree, entries: [(Text, Int)]) -> Tally
     every name in tree.categories() { result.count(name) == recorded_as(entries, name) }
   }
 
+  // A refusal is for a fault that the entries really have.
+  claim if fails UnknownCategory(unknown) {
+    not tree.has(unknown.name) and entries.any(entry => entry.0 == unknown.name)
+  }
+
+  claim if fails NegativeCount(negative) {
+    negative.count < 0 and entries.has((negative.category, negative.count))
+  }
+
+  claim if fails TooManyItems(_) { entries.sum(entry => max(entry.1, 0)) > Int.max_value() }
+
   var counts = List<Count>.filled(tree.size(), 0), total = 0
   for (category, count) in entries {
     invariant counts.size == tree.size() and counts.sum() == total
@@ -126,6 +137,7 @@ pub fn Tally.total(self) -> Count {
 // The number of items that are known by this category and nothing more specific.
 pub fn Tally.count(self, category: Str) -> Count fails UnknownCategory {
   claim succeeds == @tree.has(category)
+  claim if fails UnknownCategory(unknown) { unknown.name == category }
   claim every at, name in @tree.categories() {
     if name == category { succeeds and result == @counts[at] }
   }
@@ -136,6 +148,7 @@ pub fn Tally.count(self, category: Str) -> Count fails UnknownCategory {
 // The number of items that are certainly in this category, including those in its subcategories.
 pub fn Tally.at_least(self, category: Str) -> Count fails UnknownCategory {
   claim succeeds == @tree.has(category)
+  claim if fails UnknownCategory(unknown) { unknown.name == category }
   claim if succeeds {
     has_at_least(@tree.parents(), @counts, @tree.number(category), result)
       and not has_at_least(@tree.parents(), @counts, @tree.number(category), result + 1)
@@ -150,6 +163,7 @@ pub fn Tally.at_least(self, category: Str) -> Count fails UnknownCategory {
 // broader one.
 pub fn Tally.at_most(self, category: Str) -> Count fails UnknownCategory {
   claim succeeds == @tree.has(category)
+  claim if fails UnknownCategory(unknown) { unknown.name == category }
   claim if succeeds {
     allows_at_most(@tree.parents(), @counts, @tree.number(category), result)
       and not allows_at_most(@tree.parents(), @counts, @tree.number(category), result - 1)
@@ -232,6 +246,10 @@ pub fn Tally.add(self, other: Tally) -> Tally fails DifferentTrees | TooManyItem
 // Keeps only these categories and the root. Each item moves to the nearest one that contains it.
 pub fn Tally.coarsen(self, categories: [Text]) -> Tally fails UnknownCategory {
   claim succeeds == categories.all(category => @tree.has(category))
+  claim if fails UnknownCategory(unknown) {
+    categories.has(unknown.name) and not @tree.has(unknown.name)
+  }
+
   claim if succeeds { @could_be_items_of(result) and result.total() == @total() }
   claim if succeeds {
     every at in 1..@tree.size() {

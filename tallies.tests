@@ -50,6 +50,13 @@ test "a negative count is refused, even if another entry would make up for it" {
   expect tally([("duck", 5), ("duck", -1)]) fails NegativeCount { category: "duck", count: -1 }
 }
 
+test "of several faults, the first is reported" {
+  expect tally([("duck", -7), ("owl", 1)]) fails NegativeCount { category: "duck", count: -7 }
+  expect tally([("owl", -7), ("duck", -1)]) fails UnknownCategory { name: "owl" }
+  expect tally([("teal", most_items), ("gull", 1), ("owl", -1)]) fails TooManyItems {}
+  expect field_count().coarsen(["owl", "wren", "duck"]) fails UnknownCategory { name: "owl" }
+}
+
 test "a tally holds as many items as an Int can count" {
   expect tally([("teal", most_items - 1), ("bird", 1)]).at_most("teal") == most_items
   expect tally([("teal", most_items), ("gull", 1)]) fails TooManyItems {}

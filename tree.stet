@@ -264,6 +264,7 @@ pub fn Tree.has(self, category: Str) -> Bool {
 // Returns none for the root.
 pub fn Tree.parent(self, category: Str) -> Str? fails UnknownCategory {
   claim succeeds == @has(category)
+  claim if fails UnknownCategory(unknown) { unknown.name == category }
   claim if succeeds { (result is none) == (category == @categories()[0]) }
   claim if succeeds and result is some(parent) { @has_link((category, parent)) }
 
