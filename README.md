@@ -56,7 +56,7 @@ Here, some items *satisfy* a description if they can be paired off with its item
 - **Coarsening** keeps the total, and the original items satisfy the result. Each category that's kept has as many items inside it as before, and the others are left with none.
 - **`a.refines(b)`** is true exactly when `a`'s items satisfy `b`.
 - **Reconciling** on one tree succeeds exactly when some items satisfy both descriptions. The result has the same total as each, and satisfies both. It assumes nothing more: any items that satisfy both also satisfy the result.
-- **The order of reconciling** two or three descriptions changes neither whether they merge nor the merged tally.
+- **The order of reconciling** two or three descriptions changes neither whether they merge nor the merged tally. Swapping two gives the same conflict, but with three, another order may name another category.
 - **A conflict is real, and its numbers are exact.** `needed` is the fewest items in the category that could hold what both descriptions put there. `room` is the most that the stricter of them allows, and that's fewer. No later category in the outline has that problem, so none inside this one does.
 - **Every call returns or fails,** whatever it's given, unless that's a negative depth. Nothing in the package panics, not even printing, so no sum overflows and no index is out of range.
 
@@ -65,7 +65,6 @@ The proofs say nothing about time, running out of memory, or more categories tha
 ## What's only tested
 - How a tally or a failure prints.
 - That of several faults in some entries, or several unknown names, the first is reported.
-- That swapping two descriptions gives the same conflict. With three, another order may name another category.
 - That a million categories take neither quadratic time nor too much stack.
 
 The tests also compare the package with a model that tries every pairing of items. It shares no definitions with the claims, so it checks those too.

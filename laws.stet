@@ -43,6 +43,13 @@ pub proof fn reconciling_commutes(a: Tally, b: Tally) {
   }
 }
 
+// Two descriptions that conflict do so in the same category, with the same numbers, either way.
+pub proof fn conflicts_commute(a: Tally, b: Tally) {
+  claim if a.reconcile(b) fails Conflict(conflict) {
+    b.reconcile(a) fails Conflict(swapped) and swapped == conflict
+  }
+}
+
 // If three descriptions merge in one order, they merge alike when the first is put last. With the
 // rule above, that covers every order.
 pub proof fn reconciling_rotates(a: Tally, b: Tally, c: Tally) {
