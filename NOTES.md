@@ -3,6 +3,8 @@
 ## Open questions about the spec
 - **Does a category's list of subcategories cover all of it?** The spec doesn't say, and we assume that it may not. So a duck stays a duck even if mallard is the only duck in the tree, since calling it a mallard would go beyond the evidence.
 - **Can a description miss some of the items?** We assume that it can't, since the spec speaks of "the same items". Two descriptions with different totals conflict. A counter who may have missed some can record them under the root.
+- **Should a printed tally quote its names?** We assume not, since "4 duck, 2 mallard" reads best. But then a name with a comma or a line break can mislead: two of "duck, 5 gull" print just as two ducks and five gulls do. The alternative is to quote names, as failures do.
+- **Should a negative depth be a failure that the caller can catch?** We assume that it's the caller's mistake, so it panics. The alternative is for `coarsen_to_depth` to fail, which every caller would then have to handle or pass on.
 
 ## Rules that must always hold
 1. Adding two tallies loses no item and invents none: each category ends up with what both had there.
@@ -15,6 +17,7 @@
 8. Tallies are only combined or compared if their trees have the same root and links.
 9. Recording, reading and listing a tally lose no item, invent none and move none to another name.
 10. `at_least` and `at_most` are the fewest and the most items that a category could really have.
+11. No input crashes or hangs the caller, unless it's a negative depth.
 
 ## Other rules
 - A name is matched byte for byte, so "Duck" and "duck" are different categories. A name can only be used once in a tree.

@@ -38,9 +38,9 @@ Each item is recorded once, under the most specific category that it's known by.
 | `a.at_least(name)`, `at_most(name)` | The items that must be in it, and that could be: 6 and 9 for Ana's ducks. |
 | `a.total()`, `entries()`, `tree` | The number of items, the counts that aren't 0, and the tree. |
 
-A `Conflict` has the `category` that can't fit, the number of items that are `needed` there, and the smaller number that one description has `room` for. A name that isn't in the tree fails with `UnknownCategory`, mixing trees with `DifferentTrees`, and a total that doesn't fit in an Int with `TooManyItems`. Every failure prints as a sentence.
+A `Conflict` has the `category` that can't fit, the number of items that are `needed` there, and the smaller number that one description has `room` for. A name that isn't in the tree fails with `UnknownCategory`, mixing trees with `DifferentTrees`, and a total that doesn't fit in an Int with `TooManyItems`. Every failure prints as a sentence, on one line. A tally prints its names as they are, for people to read, so to store or compare one, use `entries` or `==`.
 
-Tallies share their tree, and each takes 16 bytes for every category in it. Making, combining or comparing tallies takes time in proportion to the size of the tree, however large the counts are. Adding two over a million categories takes about 20 ms.
+Tallies share their tree, and each takes 16 bytes for every category in it. Making, combining or comparing tallies takes time in proportion to the size of the tree, however large the counts are. Adding two over a million categories takes about 20 ms. `at_most` takes time in proportion to its category's depth.
 
 ## What's proved
 Here, some items *satisfy* a description if they can be paired off with its items, each with one in the same category or a broader one.
@@ -53,7 +53,7 @@ Here, some items *satisfy* a description if they can be paired off with its item
 - **`entries`** lists each count that isn't 0 once, under its own name, in the outline's order. Passing that list to `Tally.new` makes an equal tally.
 - **`at_least` and `at_most`** are exact. Any items that satisfy the tally have a number between the two in that category, and both limits can be reached.
 - **Adding** gives each category the sum of its two counts. On one tree, it only fails if the total is too large.
-- **Coarsening** keeps the total, and the original items satisfy the result. Each category that's kept has as many items inside it as before, and the others are left with none.
+- **Coarsening** keeps the total, and the original items satisfy the result. Each category that's kept has as many items inside it as before. No other has a count of its own, except the root.
 - **`a.refines(b)`** is true exactly when `a`'s items satisfy `b`.
 - **Reconciling** on one tree succeeds exactly when some items satisfy both descriptions. The result has the same total as each, and satisfies both. It assumes nothing more: any items that satisfy both also satisfy the result.
 - **The order of reconciling** two or three descriptions changes neither whether they merge nor the merged tally. Swapping two gives the same conflict, but with three, another order may name another category.
