@@ -11,6 +11,7 @@ pub proof fn calls_take_any_input(
   names: [Text],
   links: [(Text, Text)],
   entries: [(Text, Int)],
+  allowance: Allowance,
   depth: Int,
 ) {
   require 0 <= depth <= Int.max_value()
@@ -18,6 +19,7 @@ pub proof fn calls_take_any_input(
   claim tree.categories() returns _ and tree.has(name) returns _
   claim tree.parent(name) returns _ or tree.parent(name) fails _
   claim Tally.new(tree, entries) returns _ or Tally.new(tree, entries) fails _
+  claim a.with_allowance(allowance) returns _ or a.with_allowance(allowance) fails _
   claim a.total() returns _ and a.entries() returns _
   claim a.count(name) returns _ or a.count(name) fails _
   claim a.at_least(name) returns _ or a.at_least(name) fails _
@@ -29,9 +31,9 @@ pub proof fn calls_take_any_input(
   claim a.reconcile(b) returns _ or a.reconcile(b) fails _
 }
 
-// A tally can be stored as its entries, and made again from them.
+// A tally can be stored as its entries and its allowance, and made again from them.
 pub proof fn entries_remake_the_tally(tally: Tally) {
-  claim Tally.new(tally.tree, tally.entries()) == tally
+  claim Tally.new(tally.tree, tally.entries()).with_allowance(tally.allowance) == tally
 }
 
 // Two descriptions merge alike whichever comes first, or else conflict either way.

@@ -33,19 +33,46 @@ pub type UnknownCategory = trees.UnknownCategory
 pub type Count = Int where it >= 0
 pub type Depth = Int where it >= 0
 
+// The most items that a tally may have missed, which may be in any category. The number is a plain
+// Int so that a negative one can be refused by a failure. No tally ever has one.
+pub type Allowance = up_to(Int) | no_limit
+
+// Whether this many recorded items, and a numbered allowance on top of them, fit in an Int.
+fn Allowance.fits_with(self, total: Count) -> Bool {
+  if self is :up_to(missed) { missed <= Int.max_value() - total } else { true }
+}
+
+// The most items that there can be where this many were recorded, or none if there's no limit.
+fn Allowance.on_top_of(self, recorded: Count) -> Count? {
+  proved require if self is :up_to(missed) { 0 <= missed <= Int.max_value() - recorded }
+
+  if self is :up_to(missed) { recorded + missed } else { none }
+}
+
 // Both lists are indexed by a category's number. `counts` has the items that are known by exactly
 // that category, and `totals` also has those in its subcategories, at any depth.
-pub type Tally { pub readonly tree: Tree, counts: List<Count>, totals: List<Count> }
+pub type Tally {
+  pub readonly tree: Tree,
+  pub readonly allowance: Allowance,
+  counts: List<Count>,
+  totals: List<Count>,
+}
   claim @counts.size == @tree.size() and @totals.size == @tree.size()
   claim every category, total in @totals { total == total_in(@tree.parents(), @counts, category) }
   claim @totals[0] == @counts.sum()
+  claim if @allowance is :up_to(missed) { 0 <= missed <= Int.max_value() - @totals[0] }
 
 Tally is Equal
 
 Tally is Shown {
   fn text(self) -> Text {
-    if @total() == 0 { return "nothing" }
-    @entries().map(((category, count)) => "{count} {category}").join(", ")
+    listed = @entries().map(((category, count)) => "{count} {category}").join(", ")
+    recorded: Text = if @total() == 0 { "nothing" } else { listed }
+    match @allowance {
+      :up_to(0) => recorded
+      :up_to(missed) => "{recorded}, and up to {missed} more"
+      :no_limit => "{recorded}, and perhaps more"
+    }
   }
 }
 
@@ -57,7 +84,8 @@ NegativeCount is Shown {
   }
 }
 
-// A tally's total has to fit in an Int.
+// A tally's total has to fit in an Int, and so does its ceiling: the total plus a numbered
+// allowance.
 pub data TooManyItems {}
 
 TooManyItems is Shown {
@@ -65,14 +93,16 @@ TooManyItems is Shown {
 }
 
 // Makes a tally from (category, count) entries. Each item belongs in just one entry, for the most
-// specific category that it's known by. Entries for the same category add up.
+// specific category that it's known by. Entries for the same category add up. The allowance is 0.
 pub fn Tally.new(tree: Tree, entries: [(Text, Int)]) -> Tally
     fails UnknownCategory | NegativeCount | TooManyItems {
   claim succeeds
     == (entries.all(entry => tree.has(entry.0) and entry.1 >= 0)
       and entries.sum(entry => entry.1) <= Int.max_value())
   claim if succeeds {
-    identical(result.tree, tree) and result.total() == entries.sum(entry => entry.1)
+    identical(result.tree, tree)
+      and result.total() == entries.sum(entry => entry.1)
+      and result.allowance == :up_to(0)
   }
 
   claim if succeeds {
@@ -106,6 +136,7 @@ pub fn Tally.new(tree: Tree, entries: [(Text, Int)]) -> Tally
 fn Tally.of_counts(tree: Tree, take counts: List<Count>) -> Tally {
   proved require counts.size == tree.size() and counts.sum() <= Int.max_value()
   claim identical(result.tree, tree) and result.counts == old counts
+  claim result.allowance == :up_to(0)
 
   parents = tree.parents()
   var totals = copy counts
@@ -125,9 +156,32 @@ fn Tally.of_counts(tree: Tree, take counts: List<Count>) -> Tally {
   }
 
   proof root_total_is_sum(parents, counts)
-  Tally { tree, counts, totals }
+  Tally { tree, allowance: :up_to(0), counts, totals }
 }
 
+pub data NegativeAllowance { allowance: Int }
+
+NegativeAllowance is Shown {
+  fn text(self) -> LogLine { "the allowance is {@allowance}, which is negative" }
+}
+
+// Returns a tally of the same recorded items, with this allowance in place of its own.
+pub fn Tally.with_allowance(self, allowance: Allowance) -> Tally
+    fails NegativeAllowance | TooManyItems {
+  claim (fails NegativeAllowance) == (allowance is :up_to(missed) and missed < 0)
+  claim if fails NegativeAllowance(negative) { allowance == :up_to(negative.allowance) }
+  claim (fails TooManyItems)
+    == (allowance is :up_to(missed) and @total() + missed > Int.max_value())
+  claim if succeeds {
+    identical(result.tree, @tree) and result.counts == @counts and result.allowance == allowance
+  }
+
+  if allowance is :up_to(missed) and missed < 0 { fail NegativeAllowance { allowance: missed } }
+  if not allowance.fits_with(@total()) { fail TooManyItems {} }
+  Tally { ..self, allowance }
+}
+
+// The number of items that were recorded, which leaves out the allowance.
 pub fn Tally.total(self) -> Count {
   claim result == @counts.sum()
 
@@ -159,10 +213,20 @@ pub fn Tally.at_least(self, category: Str) -> Count fails UnknownCategory {
   @totals[at]
 }
 
+// A tally whose allowance has no limit could have any number of items in any category.
+pub data NoLimit {}
+
+NoLimit is Shown {
+  fn text(self) -> LogLine {
+    "the tally may have missed any number of items, so there is no most"
+  }
+}
+
 // The number of items that could be in this category. That also has those that are known only by a
-// broader one.
-pub fn Tally.at_most(self, category: Str) -> Count fails UnknownCategory {
-  claim succeeds == @tree.has(category)
+// broader one, and those that may have been missed.
+pub fn Tally.at_most(self, category: Str) -> Count fails UnknownCategory | NoLimit {
+  claim (fails UnknownCategory) == not @tree.has(category)
+  claim succeeds == (@tree.has(category) and @allowance != :no_limit)
   claim if fails UnknownCategory(unknown) { unknown.name == category }
   claim if succeeds {
     allows_at_most(@tree.parents(), @counts, @tree.number(category), result)
@@ -184,7 +248,7 @@ pub fn Tally.at_most(self, category: Str) -> Count fails UnknownCategory {
     most += @counts[at]
   }
 
-  most
+  @allowance.on_top_of(most) else fail NoLimit {}
 }
 
 // Lists the counts that aren't 0, in the tree's order and in the form that `Tally.new` takes.

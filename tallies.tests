@@ -211,11 +211,69 @@ test "tallies on different trees aren't reconciled" {
   expect first.reconcile(second) fails DifferentTrees {}
 }
 
+fn up_to(missed: Int, entries: [(Text, Int)]) -> Tally {
+  tally(entries).with_allowance(:up_to(missed))
+}
+
+fn perhaps_more(entries: [(Text, Int)]) -> Tally { tally(entries).with_allowance(:no_limit) }
+
+fn ana() -> Tally { up_to(5, [("duck", 50), ("gull", 40)]) }
+
+test "an allowance is 0 at first, and a new one replaces the old" {
+  expect field_count().allowance == :up_to(0) and ana().allowance == :up_to(5)
+  expect ana().with_allowance(:up_to(2)).allowance == :up_to(2)
+  expect ana().with_allowance(:no_limit).allowance == :no_limit
+  expect ana().with_allowance(:no_limit).with_allowance(:up_to(5)) == ana()
+}
+
+test "a tally prints its allowance, unless that's 0" {
+  expect "{ana()}" == "50 duck, 40 gull, and up to 5 more"
+  expect "{perhaps_more([("teal", 1)])}" == "1 teal, and perhaps more"
+  expect "{up_to(0, [("teal", 1)])}" == "1 teal"
+  expect "{up_to(3, [])}" == "nothing, and up to 3 more"
+  expect "{perhaps_more([])}" == "nothing, and perhaps more"
+}
+
+test "equal tallies have equal allowances" {
+  ducks = up_to(1, [("duck", 2)])
+  expect ducks != tally([("duck", 2)]) and ducks.with_allowance(:up_to(0)) == tally([("duck", 2)])
+  expect up_to(most_items, []) != perhaps_more([])
+}
+
+test "a negative allowance is refused" {
+  missed = each(-1, Int.min_value())
+  expect up_to(missed, [("duck", 2)]) fails NegativeAllowance(found) and found.allowance == missed
+}
+
+test "a ceiling can be as large as an Int can count, and no larger" {
+  expect up_to(most_items - 1, [("duck", 1)]).at_most("teal") == most_items
+  expect up_to(most_items, [("duck", 1)]) fails TooManyItems {}
+  expect perhaps_more([("duck", most_items)]).total() == most_items
+  expect perhaps_more([("duck", most_items)]).with_allowance(:up_to(1)) fails TooManyItems {}
+}
+
+test "an allowance raises the most that a category could have, and no other reading" {
+  seen = ana()
+  expect seen.total() == 90 and seen.entries() == [("duck", 50), ("gull", 40)]
+  expect (seen.count("bird"), seen.at_least("bird"), seen.at_most("bird")) == (0, 90, 95)
+  expect (seen.count("duck"), seen.at_least("duck"), seen.at_most("duck")) == (50, 50, 55)
+  expect (seen.count("teal"), seen.at_least("teal"), seen.at_most("teal")) == (0, 0, 55)
+}
+
+test "with no limit there is no most, but an unknown name is reported first" {
+  seen = perhaps_more([("teal", 1)])
+  expect seen.at_least("duck") == 1
+  expect seen.at_most(each("bird", "teal", "gull")) fails NoLimit {}
+  expect seen.at_most("owl") fails UnknownCategory { name: "owl" }
+}
+
 test "a failure says what's wrong, and with which category" {
   expect "{NegativeCount { category: "duck", count: -1 }}"
     == "the count for \"duck\" is -1, which is negative"
   expect "{UnknownCategory { name: "owl" }}" == "the tree has no category \"owl\""
   expect "{TooManyItems {}}" == "a tally can't hold more than 9223372036854775807 items"
+  expect "{NegativeAllowance { allowance: -1 }}" == "the allowance is -1, which is negative"
+  expect "{NoLimit {}}" == "the tally may have missed any number of items, so there is no most"
   expect "{DifferentTrees {}}" == "the tallies have different category trees"
   expect "{TreeError.root_has_parent("bird")}" == "\"bird\" is the root, so it can't have a parent"
   expect "{TreeError.two_parents("teal")}" == "\"teal\" has two different parents"
@@ -253,5 +311,7 @@ test "any failure is one line, in a log too, with its name in quotes" (name: Tex
   expect_sentence(NegativeCount { category: name, count: -count - 1 }, names: 1)
   expect_sentence(Conflict { category: name, needed: i128(count) + 1, room: count }, names: 1)
   expect_sentence(TooManyItems {}, names: 0)
+  expect_sentence(NegativeAllowance { allowance: -count - 1 }, names: 0)
+  expect_sentence(NoLimit {}, names: 0)
   expect_sentence(DifferentTrees {}, names: 0)
 }
