@@ -37,6 +37,15 @@ pub type Depth = Int where it >= 0
 // Int so that a negative one can be refused by a failure. No tally ever has one.
 pub type Allowance = up_to(Int) | no_limit
 
+// Returns none if the sum is a number that doesn't fit in an Int.
+fn Allowance.checked_add(self, other: Allowance) -> Allowance? {
+  if self is :up_to(own) and other is :up_to(others) {
+    :up_to(try own.checked_add(others))
+  } else {
+    :no_limit
+  }
+}
+
 // Whether this many recorded items, and a numbered allowance on top of them, fit in an Int.
 fn Allowance.fits_with(self, total: Count) -> Bool {
   if self is :up_to(missed) { missed <= Int.max_value() - total } else { true }
@@ -130,13 +139,14 @@ pub fn Tally.new(tree: Tree, entries: [(Text, Int)]) -> Tally
     counts[number] += count
   }
 
-  Tally.of_counts(tree, counts)
+  Tally.of_counts(tree, counts, :up_to(0))
 }
 
-fn Tally.of_counts(tree: Tree, take counts: List<Count>) -> Tally {
+fn Tally.of_counts(tree: Tree, take counts: List<Count>, allowance: Allowance) -> Tally {
   proved require counts.size == tree.size() and counts.sum() <= Int.max_value()
+  proved require if allowance is :up_to(missed) { 0 <= missed <= Int.max_value() - counts.sum() }
   claim identical(result.tree, tree) and result.counts == old counts
-  claim result.allowance == :up_to(0)
+  claim result.allowance == allowance
 
   parents = tree.parents()
   var totals = copy counts
@@ -156,7 +166,7 @@ fn Tally.of_counts(tree: Tree, take counts: List<Count>) -> Tally {
   }
 
   proof root_total_is_sum(parents, counts)
-  Tally { tree, allowance: :up_to(0), counts, totals }
+  Tally { tree, allowance, counts, totals }
 }
 
 pub data NegativeAllowance { allowance: Int }
@@ -180,6 +190,8 @@ pub fn Tally.with_allowance(self, allowance: Allowance) -> Tally
   if not allowance.fits_with(@total()) { fail TooManyItems {} }
   Tally { ..self, allowance }
 }
+
+spec fn Tally.has_limit(self) -> Bool { @allowance is :up_to(_) }
 
 // The number of items that were recorded, which leaves out the allowance.
 pub fn Tally.total(self) -> Count {
@@ -226,7 +238,7 @@ NoLimit is Shown {
 // broader one, and those that may have been missed.
 pub fn Tally.at_most(self, category: Str) -> Count fails UnknownCategory | NoLimit {
   claim (fails UnknownCategory) == not @tree.has(category)
-  claim succeeds == (@tree.has(category) and @allowance != :no_limit)
+  claim succeeds == (@tree.has(category) and @has_limit())
   claim if fails UnknownCategory(unknown) { unknown.name == category }
   claim if succeeds {
     allows_at_most(@tree.parents(), @counts, @tree.number(category), result)
@@ -291,9 +303,16 @@ DifferentTrees is Shown {
   fn text(self) -> LogLine { "the tallies have different category trees" }
 }
 
-// Pools two tallies of different items, such as the counts from two lakes.
+// Pools two tallies of different items, such as the counts from two lakes. Their allowances add up.
 pub fn Tally.add(self, other: Tally) -> Tally fails DifferentTrees | TooManyItems {
-  claim succeeds == (@tree == other.tree and @total() + other.total() <= Int.max_value())
+  spec pooled_allowance = if @allowance is :up_to(own) and other.allowance is :up_to(others) {
+    own + others
+  } else {
+    0
+  }
+
+  claim succeeds
+    == (@tree == other.tree and @total() + other.total() + pooled_allowance <= Int.max_value())
   claim (fails DifferentTrees) == (@tree != other.tree)
   claim if succeeds {
     identical(result.tree, @tree)
@@ -301,10 +320,19 @@ pub fn Tally.add(self, other: Tally) -> Tally fails DifferentTrees | TooManyItem
       and every at, count in result.counts { count == @counts[at] + other.counts[at] }
   }
 
+  claim if succeeds {
+    match result.allowance {
+      :up_to(missed) => @has_limit() and other.has_limit() and missed == pooled_allowance
+      :no_limit => not @has_limit() or not other.has_limit()
+    }
+  }
+
   if not @tree.matches(other.tree) { fail DifferentTrees {} }
-  if other.total() > Int.max_value() - @total() { fail TooManyItems {} }
+  total = @total().checked_add(other.total()) else fail TooManyItems {}
+  allowance = @allowance.checked_add(other.allowance) else fail TooManyItems {}
+  if not allowance.fits_with(total) { fail TooManyItems {} }
   counts: List<Count> = List.filled_by(@tree.size(), at => @counts[at] + other.counts[at])
-  Tally.of_counts(@tree, counts)
+  Tally.of_counts(@tree, counts, allowance)
 }
 
 // Keeps only these categories and the root. Each item moves to the nearest one that contains it.
@@ -315,6 +343,7 @@ pub fn Tally.coarsen(self, categories: [Text]) -> Tally fails UnknownCategory {
   }
 
   claim if succeeds { @could_be_items_of(result) and result.total() == @total() }
+  claim if succeeds { result.allowance == @allowance }
   claim if succeeds {
     every at in 1..@tree.size() {
       if @tree.is_among(at, categories) {
@@ -338,6 +367,7 @@ pub fn Tally.coarsen(self, categories: [Text]) -> Tally fails UnknownCategory {
 // Keeps only the categories that are at most `depth` levels below the root.
 pub fn Tally.coarsen_to_depth(self, depth: Depth) -> Tally {
   claim @could_be_items_of(result) and result.total() == @total()
+  claim result.allowance == @allowance
   claim every at in 1..@tree.size() {
     if depth_of(@tree.parents(), at) <= depth {
       result.totals[at] == @totals[at]
@@ -353,6 +383,7 @@ fn Tally.keeping(self, is_kept: [Bool]) -> Tally {
   proved require is_kept.size == @tree.size()
   claim identical(result.tree, @tree)
   claim @could_be_items_of(result) and result.total() == @total()
+  claim result.allowance == @allowance
   claim every at in 1..@tree.size() {
     if is_kept[at] { result.totals[at] == @totals[at] } else { result.counts[at] == 0 }
   }
@@ -377,7 +408,7 @@ fn Tally.keeping(self, is_kept: [Bool]) -> Tally {
   }
 
   proof totals_decide(parents, @counts, counts)
-  Tally.of_counts(@tree, counts)
+  Tally.of_counts(@tree, counts, @allowance)
 }
 
 // Whether this tally's items can be paired off with `broad`'s, each with one that contains it.
@@ -512,7 +543,7 @@ pub fn Tally.reconcile(self, other: Tally) -> Tally fails DifferentTrees | Confl
     merge_is_broadest(parents, @counts, other.counts, counts, truth.counts)
   }
 
-  Tally.of_counts(@tree, counts)
+  Tally.of_counts(@tree, counts, :up_to(0))
 }
 
 proof fn room_rules_out_conflicts(a: Tally, b: Tally, at: Int) {

@@ -219,6 +219,8 @@ fn perhaps_more(entries: [(Text, Int)]) -> Tally { tally(entries).with_allowance
 
 fn ana() -> Tally { up_to(5, [("duck", 50), ("gull", 40)]) }
 
+fn ben() -> Tally { up_to(5, [("duck", 18), ("mallard", 30), ("gull", 43)]) }
+
 test "an allowance is 0 at first, and a new one replaces the old" {
   expect field_count().allowance == :up_to(0) and ana().allowance == :up_to(5)
   expect ana().with_allowance(:up_to(2)).allowance == :up_to(2)
@@ -265,6 +267,38 @@ test "with no limit there is no most, but an unknown name is reported first" {
   expect seen.at_least("duck") == 1
   expect seen.at_most(each("bird", "teal", "gull")) fails NoLimit {}
   expect seen.at_most("owl") fails UnknownCategory { name: "owl" }
+}
+
+test "pooling adds the allowances, and has no limit if either has none" {
+  expect "{ana().add(ben())}" == "68 duck, 30 mallard, 83 gull, and up to 10 more"
+
+  teal = perhaps_more([("teal", 1)])
+  expect "{ana().add(teal)}" == "50 duck, 1 teal, 40 gull, and perhaps more"
+  expect teal.add(ana()) == ana().add(teal)
+  expect "{teal.add(teal)}" == "2 teal, and perhaps more"
+}
+
+test "a pooled ceiling that's too large is refused" {
+  duck = tally([("duck", 1)])
+  expect up_to(most_items - 1, []).add(duck).at_most("bird") == most_items
+  expect up_to(most_items, []).add(duck) fails TooManyItems {}
+  expect duck.add(up_to(most_items, [])) fails TooManyItems {}
+  expect up_to(most_items, []).add(up_to(1, [])) fails TooManyItems {}
+}
+
+test "a pool with no limit has no ceiling, so only its total has to fit" {
+  ducks = perhaps_more([("duck", most_items)])
+  expect up_to(most_items, []).add(ducks) == ducks
+  expect ducks.add(tally([("gull", 1)])) fails TooManyItems {}
+}
+
+test "coarsening keeps the allowance" {
+  expect "{ana().add(ben()).coarsen_to_depth(1)}" == "98 duck, 83 gull, and up to 10 more"
+  expect "{ben().coarsen(["duck"])}" == "43 bird, 48 duck, and up to 5 more"
+
+  teal = perhaps_more([("teal", 1)])
+  expect "{teal.coarsen([])}" == "1 bird, and perhaps more"
+  expect "{teal.coarsen_to_depth(1)}" == "1 duck, and perhaps more"
 }
 
 test "a failure says what's wrong, and with which category" {
