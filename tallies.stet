@@ -416,15 +416,24 @@ spec fn Tally.could_be_items_of(self, broad: Tally) -> Bool {
   @tree == broad.tree and could_detail(@tree.parents(), @counts, broad.counts)
 }
 
-// Whether this tally could be a more detailed version of `broad`: the same items, each in the
-// category that `broad` gives it or in one inside that. Every tally refines itself.
+// The most items that there can be in all, or none if there's no limit.
+fn Tally.ceiling(self) -> Count? { @allowance.on_top_of(@total()) }
+
+// The stricter of two limits, where none is no limit.
+fn lower_limit(a: Count?, b: Count?) -> Count? {
+  if a is some(first) and b is some(second) { min(first, second) } else { a else b }
+}
+
+// Whether this tally is a more detailed version of `broad`: all items that satisfy it also satisfy
+// `broad`. Every tally refines itself.
 pub fn Tally.refines(self, broad: Tally) -> Bool fails DifferentTrees {
   claim succeeds == (@tree == broad.tree)
   claim if succeeds { result == @could_be_items_of(broad) }
 
   if not @tree.matches(broad.tree) { fail DifferentTrees {} }
   proof totals_decide(@tree.parents(), @counts, broad.counts)
-  @total() == broad.total() and every at, total in @totals { total >= broad.totals[at] }
+  @ceiling() == lower_limit(@ceiling(), broad.ceiling())
+    and every at, total in @totals { total >= broad.totals[at] }
 }
 
 // Why two descriptions can't be of the same items. Between them they put at least `needed` items in

@@ -301,6 +301,23 @@ test "coarsening keeps the allowance" {
   expect "{teal.coarsen_to_depth(1)}" == "1 duck, and perhaps more"
 }
 
+test "a tally may refine one with another total, if that one's allowance covers the difference" {
+  ducks = up_to(1, [("duck", 2)])
+  expect tally([("duck", 3)]).refines(ducks) and not tally([("duck", 4)]).refines(ducks)
+  expect not ducks.refines(tally([("duck", 2)])) and not ducks.refines(tally([("bird", 3)]))
+
+  mixed = up_to(1, [("duck", 1), ("mallard", 1)])
+  expect mixed.refines(up_to(2, [("duck", 1)])) and mixed.refines(perhaps_more([("duck", 1)]))
+  expect not mixed.refines(up_to(1, [("duck", 1)]))
+}
+
+test "a tally with no limit only refines another with none" {
+  teal = perhaps_more([("teal", 2)])
+  expect teal.refines(perhaps_more([("duck", 1)]))
+  expect not teal.refines(perhaps_more([("duck", 3)]))
+  expect not teal.refines(up_to(most_items, []))
+}
+
 test "a failure says what's wrong, and with which category" {
   expect "{NegativeCount { category: "duck", count: -1 }}"
     == "the count for \"duck\" is -1, which is negative"
