@@ -437,8 +437,9 @@ pub fn Tally.refines(self, broad: Tally) -> Bool fails DifferentTrees {
 }
 
 // Why two descriptions can't be of the same items. Between them they put at least `needed` items in
-// the category, but one of them has `room` for fewer there. No category inside it has that problem.
-// `needed` can be as large as both totals together, so it may not fit in an Int.
+// the category, but one of them has `room` for fewer there, even with its allowance. No category
+// inside it has that problem. `needed` can be as large as both totals together, so it may not fit
+// in an Int.
 pub data Conflict { category: Text, needed: i128, room: Count }
 
 Conflict is Shown {
@@ -474,8 +475,9 @@ spec fn all_fit_after(a: Tally, b: Tally, at: Int) -> Bool {
 }
 
 // Merges two descriptions of the same items, such as two people's counts of one flock. The result
-// has all the detail of both, and no more.
-pub fn Tally.reconcile(self, other: Tally) -> Tally fails DifferentTrees | Conflict {
+// has all the detail of both, and no more. It records the fewest items that would do, and its
+// ceiling is the lower of theirs.
+pub fn Tally.reconcile(self, other: Tally) -> Tally fails DifferentTrees | Conflict | TooManyItems {
   claim (fails DifferentTrees) == (@tree != other.tree)
   claim if succeeds {
     result.total() == @total() and result.total() == other.total()
@@ -521,8 +523,12 @@ pub fn Tally.reconcile(self, other: Tally) -> Tally fails DifferentTrees | Confl
     // Both tallies may be describing the same items here, so this is a maximum and not a sum. But
     // an item can't be in two subcategories, so what those need does add up.
     needed = max(needed_below[category], i128(max(@totals[category], other.totals[category])))
-    room = min(own_room[category], other_room[category])
-    if needed > room {
+    limit = lower_limit(
+      @allowance.on_top_of(own_room[category]),
+      other.allowance.on_top_of(other_room[category]),
+    )
+
+    if limit is some(room) and needed > room {
       proof need_is_a_minimum(parents, @counts, other.counts, category)
 
       // Either tally may be the one that's short of room.
@@ -552,7 +558,14 @@ pub fn Tally.reconcile(self, other: Tally) -> Tally fails DifferentTrees | Confl
     merge_is_broadest(parents, @counts, other.counts, counts, truth.counts)
   }
 
-  Tally.of_counts(@tree, counts, :up_to(0))
+  // A total that's too large has already been a conflict, unless neither tally has a limit.
+  total = Int.of(needed_below[0] + counts[0]) else fail TooManyItems {}
+  allowance: Allowance = match lower_limit(@ceiling(), other.ceiling()) {
+    some(ceiling) => :up_to(ceiling - total)
+    none => :no_limit
+  }
+
+  Tally.of_counts(@tree, counts, allowance)
 }
 
 proof fn room_rules_out_conflicts(a: Tally, b: Tally, at: Int) {
@@ -570,7 +583,7 @@ proof fn room_rules_out_conflicts(a: Tally, b: Tally, at: Int) {
   }
 }
 
-// What `at_most` says of every category, in one pass.
+// What `at_most` says of every category before it adds the allowance, in one pass.
 fn Tally.rooms(self) -> List<Count> {
   claim result.size == @tree.size()
   claim every at, room in result { room == room_in(@tree.parents(), @counts, at) }

@@ -318,6 +318,73 @@ test "a tally with no limit only refines another with none" {
   expect not teal.refines(up_to(most_items, []))
 }
 
+test "counts with different totals merge, within their allowances" {
+  flock = ana().reconcile(ben())
+  expect "{flock}" == "20 duck, 30 mallard, 43 gull, and up to 2 more" and flock.total() == 93
+  expect ben().reconcile(ana()) == flock
+  expect (flock.at_least("duck"), flock.at_most("duck")) == (50, 52)
+  expect (flock.at_least("teal"), flock.at_most("teal")) == (0, 22)
+  expect flock.refines(ana()) and flock.refines(ben())
+  expect not ana().refines(flock) and not ben().refines(flock)
+}
+
+test "the room in a conflict includes the allowance" {
+  expect_conflict(ana().with_allowance(:up_to(2)), ben(), Conflict {
+    category: "gull",
+    needed: 43,
+    room: 42,
+  })
+
+  expect_conflict(ana().with_allowance(:up_to(3)), ben().with_allowance(:up_to(1)), Conflict {
+    category: "duck",
+    needed: 50,
+    room: 49,
+  })
+}
+
+test "an allowance is only used once, though every category has room for it" {
+  (mallard, others) = (up_to(1, [("mallard", 1)]), perhaps_more([("teal", 1), ("gull", 1)]))
+  conflict = Conflict { category: "bird", needed: 3, room: 2 }
+  expect_conflict(mallard, others, conflict)
+  expect_conflict(others, mallard, conflict)
+}
+
+test "a merge has no limit until one of its descriptions has one" {
+  merged = perhaps_more([("mallard", 2)]).reconcile(perhaps_more([("duck", 1), ("teal", 3)]))
+  expect "{merged}" == "2 mallard, 3 teal, and perhaps more"
+  expect merged.at_least("duck") == 5
+  expect merged.at_most("duck") fails NoLimit {}
+
+  exact = merged.reconcile(tally([("bird", 6)]))
+  expect "{exact}" == "1 bird, 2 mallard, 3 teal" and exact.allowance == :up_to(0)
+}
+
+test "a merge with no limit is refused if it's too large to count" {
+  gull = perhaps_more([("gull", 1)])
+  expect perhaps_more([("duck", most_items - 1)]).reconcile(gull).total() == most_items
+  expect perhaps_more([("duck", most_items)]).reconcile(gull) fails TooManyItems {}
+
+  teal = perhaps_more([("teal", most_items)])
+  expect teal.reconcile(teal) == teal
+  expect teal.reconcile(perhaps_more([("mallard", most_items)])) fails TooManyItems {}
+}
+
+test "a merge that's too large to count is a conflict if either description has a limit" {
+  expect_conflict(
+    perhaps_more([("duck", most_items)]),
+    up_to(most_items - 1, [("gull", 1)]),
+    Conflict { category: "duck", needed: most_items, room: most_items - 1 },
+  )
+
+  half = most_items / 2
+  first = up_to(half, [("mallard", half), ("kittiwake", 1)])
+  expect_conflict(first, perhaps_more([("teal", half), ("gull", half)]), Conflict {
+    category: "bird",
+    needed: 3 * i128(half),
+    room: most_items,
+  })
+}
+
 test "a failure says what's wrong, and with which category" {
   expect "{NegativeCount { category: "duck", count: -1 }}"
     == "the count for \"duck\" is -1, which is negative"
