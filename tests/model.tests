@@ -1,6 +1,6 @@
 // Compares the package with a slow model, which handles one item at a time. The model names each
 // category by its path, such as "/b/a/", and describes some items by a list with one path for each.
-import tallies { Conflict, Tally, Tree }
+import tallies { Allowance, Conflict, NoLimit, Tally, Tree }
 
 type Pick = Int where 0 <= it < 60
 type Picks = List<Pick> where it.size <= 5
@@ -182,4 +182,150 @@ test "three descriptions merge alike in any order" (shape: Picks, picks: [Picks;
   merged = world.merge_all(all)
   expect world.merge_all([all[1], all[2], all[0]]) == merged
   expect world.merge_all([all[2], all[0], all[1]]) == merged
+}
+
+// What one counter reports: the items that they recorded, and how many more they may have missed.
+data Report { items: List<Text>, allowance: Allowance }
+
+const allowances: List<Allowance> = [:up_to(0), :up_to(1), :up_to(2), :no_limit]
+
+type FewPicks = List<Pick> where it.size <= 3
+data ReportPicks { items: FewPicks, allowance: Pick }
+
+fn World.report(self, picks: ReportPicks) -> Report {
+  Report { items: @items(picks.items), allowance: allowances[picks.allowance % allowances.size] }
+}
+
+fn World.tally_of(self, report: Report) -> Tally {
+  @tally(report.items).with_allowance(report.allowance)
+}
+
+// Tries every way to pair each recorded item with a different real one, and counts what's left.
+fn satisfies(real: [Text], recorded: [Text], allowance: Allowance) -> Bool {
+  [category, ..] = recorded else return allowance is not :up_to(missed) or real.size <= missed
+  any at, item in real {
+    is_in(item, category) and satisfies(real[..at] + real[at + 1..], recorded[1..], allowance)
+  }
+}
+
+// Every way that up to this many items could really be, with the shortest lists first.
+fn World.truths(self, most: Int) -> List<List<Text>> {
+  var all = List<List<Text>>()
+  for size in 0..=most { all.append(descriptions(@paths, size)) }
+  all
+}
+
+fn Report.allows(self, real: [Text]) -> Bool { satisfies(real, @items, @allowance) }
+
+fn report_of(tally: Tally) -> Report {
+  Report { items: items_of(tally), allowance: tally.allowance }
+}
+
+// Every report of up to two items.
+fn World.small_reports(self) -> List<Report> {
+  @truths(2).flat_map(items => allowances.map(allowance => Report { items, allowance }))
+}
+
+test "the fewest and the most are those of items that satisfy the tally" (
+  shape: FewPicks,
+  picks: ReportPicks,
+) {
+  world = World(shape)
+  report = world.report(picks)
+  tally = world.tally_of(report)
+  possible = world.truths(report.items.size + 3).filter(real => report.allows(real))
+  for path in world.paths {
+    sizes = possible.map(real => count_in(real, path))
+    expect tally.at_least(path) == sizes.min()
+    if report.allowance is :no_limit {
+      expect tally.at_most(path) fails NoLimit {}
+    } else {
+      expect tally.at_most(path) == sizes.max()
+    }
+  }
+}
+
+test "the real items still satisfy a tally that's pooled or coarsened" (
+  shape: FewPicks,
+  picks: [ReportPicks; 2],
+  kept: FewPicks,
+  missed: FewPicks,
+) {
+  world = World(shape)
+  (a, b) = (world.report(picks[0]), world.report(picks[1]))
+  pooled = report_of(world.tally_of(a).add(world.tally_of(b)))
+  coarse = report_of(world.tally_of(a).coarsen(world.items(kept)))
+  shallow = report_of(world.tally_of(a).coarsen_to_depth(kept.size))
+  expect pooled.items == (a.items + b.items).sorted()
+  expect coarse.items == a.items.map(item => nearest(item, world.items(kept))).sorted()
+
+  others = b.items + world.items(missed)
+  for real in world.truths(a.items.size + 2).filter(each => a.allows(each)) {
+    expect coarse.allows(real) and shallow.allows(real)
+    if b.allows(others) { expect pooled.allows(real + others) }
+  }
+}
+
+test "a tally refines another exactly when all items that satisfy it satisfy the other" {
+  world = World([0, each(0..2), each(0..3)])
+
+  // That's one item more than any of these reports' ceilings.
+  truths = world.truths(5)
+  for a in world.small_reports() {
+    possible = truths.filter(real => a.allows(real))
+    for b in world.small_reports() {
+      expect world.tally_of(a).refines(world.tally_of(b)) == possible.all(real => b.allows(real))
+    }
+  }
+}
+
+// Returns none if the report has no limit, and so always has room.
+fn Report.room(self, category: Str) -> Int? {
+  if @allowance is :up_to(missed) { room_in(@items, category) + missed } else { none }
+}
+
+fn conflict_at(a: Report, b: Report, category: Str) -> Conflict? {
+  room = try [a, b].filter_map(report => report.room(category)).min()
+  needed = fewest_needed(a.items, b.items, category)
+  if needed > room { Conflict { category, needed, room } } else { none }
+}
+
+// `truths` has to go past both ceilings, and as far as both reports' items together.
+fn World.check_merge(self, a: Report, b: Report, truths: [List<Text>]) {
+  possible = truths.filter(real => a.allows(real) and b.allows(real))
+  merged = @tally_of(a).reconcile(@tally_of(b)) catch Conflict(conflict) {
+    expect possible.is_empty()
+    expect @paths.sorted().filter_map(path => conflict_at(a, b, path)).last() == conflict
+    return
+  }
+
+  report = report_of(merged)
+  expect truths.filter(real => report.allows(real)) == possible
+  expect merged.total() == possible[0].size
+  expect report.room("/") == [a, b].filter_map(each => each.room("/")).min()
+}
+
+test "items satisfy a merge exactly when they satisfy both, on every tree of four categories" {
+  world = World([0, each(0..2), each(0..3)])
+  (reports, truths) = (world.small_reports(), world.truths(5))
+  for a in reports {
+    for b in reports { world.check_merge(a, b, truths) }
+  }
+}
+
+test "that also holds for larger reports" (shape: FewPicks, picks: [ReportPicks; 2]) {
+  world = World(shape)
+  world.check_merge(world.report(picks[0]), world.report(picks[1]), world.truths(6))
+}
+
+fn merge_three(a: Tally, b: Tally, c: Tally) -> Tally? {
+  (a.reconcile(b).reconcile(c)) catch Conflict(_) { return none }
+}
+
+test "three reports merge alike in any order" (shape: Picks, picks: [ReportPicks; 3]) {
+  world = World(shape)
+  all = picks.map(each => world.tally_of(world.report(each)))
+  merged = merge_three(all[0], all[1], all[2])
+  expect merge_three(all[1], all[2], all[0]) == merged
+  expect merge_three(all[0], all[2], all[1]) == merged
 }
