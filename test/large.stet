@@ -42,6 +42,22 @@ fn run(shape: Str, parent_of: fn(Int) -> Int) {
       == Conflict { category: "0", needed: 2 * (size - 1), room: size - 1 },
     "a conflict",
   )
+
+  run_with_allowances(detailed, broad)
+}
+
+// The allowances are as large as they can be, so work for each missed item wouldn't finish.
+fn run_with_allowances(detailed: Tally, broad: Tally) {
+  spare = Int.max_value() - 2 * broad.total()
+  twice = broad.with_allowance(:up_to(spare)).add(broad)
+  check(twice.at_most("{size - 1}") == Int.max_value(), "at_most, with an allowance")
+  check(twice.coarsen_to_depth(0) == twice, "coarsening, with an allowance")
+
+  open = detailed.with_allowance(:no_limit)
+  merged = open.reconcile(twice)
+  check(merged == detailed.add(broad).with_allowance(:up_to(spare)), "reconcile, with an allowance")
+  check(merged.refines(open) and not open.refines(merged), "refines, with an allowance")
+  check(open.reconcile(open) == open, "reconcile, with no limit")
 }
 
 // The links form one ring, which never leads to the root.
