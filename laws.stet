@@ -36,12 +36,56 @@ pub proof fn entries_remake_the_tally(tally: Tally) {
   claim Tally.new(tally.tree, tally.entries()).with_allowance(tally.allowance) == tally
 }
 
+// The real items of two tallies, taken together, satisfy their sum.
+pub proof fn real_items_satisfy_the_sum(
+  a: Tally,
+  b: Tally,
+  first: [Int],
+  second: [Int],
+  both: [Int],
+) {
+  require a.allows(first), b.allows(second), a.tree == b.tree, both.size == first.size
+  require every at, count in both { count == first[at] + second[at] }
+  claim if a.add(b) returns pooled { pooled.allows(both) }
+
+  if a.add(b) returns pooled {
+    parents = a.tree.parents()
+    totals_decide(parents, first, a.counts, a.allowance)
+    totals_decide(parents, second, b.counts, b.allowance)
+    totals_decide(parents, both, pooled.counts, pooled.allowance)
+    totals_add_up(parents, first, second, both, 0)
+    prove every at in 0..parents.size {
+      total_in(parents, both, at) >= total_in(parents, pooled.counts, at)
+    } by {
+      totals_add_up(parents, first, second, both, at)
+      totals_add_up(parents, a.counts, b.counts, pooled.counts, at)
+    }
+  }
+}
+
+// With allowances of 0, no item is ever taken to have been missed.
+pub proof fn exact_tallies_miss_nothing(a: Tally, b: Tally) {
+  require a.allowance == :up_to(0), b.allowance == :up_to(0), a.tree == b.tree
+  claim a.refines(b) == (a.total() == b.total() and b.allows(a.counts))
+  claim a.reconcile(b) returns _ or a.reconcile(b) fails Conflict(_)
+  claim if a.reconcile(b) returns merged {
+    merged.allowance == :up_to(0) and merged.total() == a.total() and merged.total() == b.total()
+  }
+
+  totals_and_ceilings_decide(a.tree.parents(), a.counts, a.allowance, b.counts, b.allowance)
+  totals_decide(a.tree.parents(), a.counts, b.counts, b.allowance)
+  if a.reconcile(b) returns merged {
+    prove merged.may_total(merged.total()) and not merged.may_total(a.total() + 1)
+  }
+}
+
 // Two descriptions merge alike whichever comes first, or else conflict either way.
 pub proof fn reconciling_commutes(a: Tally, b: Tally) {
   claim if a.reconcile(b) returns merged { b.reconcile(a) == merged }
 
-  if a.reconcile(b) returns merged and b.reconcile(a) returns swapped {
-    mutual_detail_is_equality(merged, swapped)
+  if a.reconcile(b) returns merged {
+    shared_items_merge(b, a, Description { counts: merged.counts })
+    if b.reconcile(a) returns swapped { mutual_detail_is_equality(merged, swapped) }
   }
 }
 
@@ -60,29 +104,37 @@ pub proof fn reconciling_rotates(a: Tally, b: Tally, c: Tally) {
   }
 
   if a.reconcile(b) returns ab and ab.reconcile(c) returns merged {
-    detail_is_transitive(merged, ab, a)
-    detail_is_transitive(merged, ab, b)
-    if b.reconcile(c) returns bc and bc.reconcile(a) returns rotated {
-      detail_is_transitive(rotated, bc, b)
-      detail_is_transitive(rotated, bc, c)
-      mutual_detail_is_equality(merged, rotated)
+    truth = Description { counts: merged.counts }
+    prove a.allows(truth.counts) and b.allows(truth.counts) and c.allows(truth.counts)
+    shared_items_merge(b, c, truth)
+    if b.reconcile(c) returns bc {
+      shared_items_merge(bc, a, truth)
+      if bc.reconcile(a) returns rotated {
+        // Either way, the result allows just the items that all three do.
+        prove every real: Description {
+          merged.allows(real.counts) == rotated.allows(real.counts)
+        } by {
+          prove merged.allows(real.counts)
+            == (a.allows(real.counts) and b.allows(real.counts) and c.allows(real.counts))
+        }
+
+        mutual_detail_is_equality(merged, rotated)
+      }
     }
   }
 }
 
-proof fn detail_is_transitive(a: Tally, b: Tally, c: Tally) {
-  require a.could_be_items_of(b), b.could_be_items_of(c)
-  claim a.could_be_items_of(c)
-
-  totals_decide(a.tree.parents(), a.counts, b.counts)
-  totals_decide(a.tree.parents(), b.counts, c.counts)
-  totals_decide(a.tree.parents(), a.counts, c.counts)
+proof fn shared_items_merge(a: Tally, b: Tally, truth: Description) {
+  require a.tree == b.tree, a.allows(truth.counts), b.allows(truth.counts)
+  require truth.counts.sum() <= Int.max_value()
+  claim a.reconcile(b) returns _
 }
 
 proof fn mutual_detail_is_equality(a: Tally, b: Tally) {
-  require a.could_be_items_of(b), b.could_be_items_of(a)
+  require a.is_version_of(b), b.is_version_of(a)
   claim a == b
 
-  totals_decide(a.tree.parents(), a.counts, b.counts)
+  totals_and_ceilings_decide(a.tree.parents(), a.counts, a.allowance, b.counts, b.allowance)
+  totals_and_ceilings_decide(a.tree.parents(), b.counts, b.allowance, a.counts, a.allowance)
   totals_fix_counts(a.tree.parents(), a.counts, b.counts)
 }

@@ -1,6 +1,8 @@
 // The terms that the package's claims use. A category is a number, `parents` has each category's
 // parent, and a list of counts has how many items are known by exactly each category.
 
+import ./tallies { Allowance }
+
 pub spec fn is_tree(parents: [Int]) -> Bool {
   parents.size > 0 and every category in 1..parents.size { 0 <= parents[category] < category }
 }
@@ -80,20 +82,37 @@ pub spec fn recorded_as(entries: [(Text, Int)], name: Str) -> Int {
 pub spec data Item { detailed: Int, broad: Int }
 pub spec data Pairing { items: List<Item> }
 
-// Whether both lists of counts describe exactly these items, and no item's categories disagree.
+// Whether these are all of `broad`'s items and some of `detailed`'s, and no item's categories
+// disagree.
 pub spec fn pairs_off(parents: [Int], detailed: [Int], broad: [Int], items: [Item]) -> Bool {
   (every item in items {
     0 <= item.broad
       and item.detailed < parents.size
       and is_inside(parents, item.detailed, item.broad)
   })
-    and (every at, count in detailed { count == items.count(item => item.detailed == at) })
+    and (every at, count in detailed { count >= items.count(item => item.detailed == at) })
     and (every at, count in broad { count == items.count(item => item.broad == at) })
 }
 
-// Whether `detailed` could be the very items that `broad` describes, each known at least as well.
-pub spec fn could_detail(parents: [Int], detailed: [Int], broad: [Int]) -> Bool {
+// Whether each of `broad`'s items can be paired with a different one of `detailed`'s, in its
+// category or inside it.
+pub spec fn can_pair(parents: [Int], detailed: [Int], broad: [Int]) -> Bool {
   any pairing: Pairing { pairs_off(parents, detailed, broad, pairing.items) }
+}
+
+// Whether a tally with this allowance may have missed this many items.
+pub spec fn may_miss(allowance: Allowance, left_over: Int) -> Bool {
+  match allowance {
+    :up_to(most) => left_over <= most
+    :no_limit => true
+  }
+}
+
+// Whether each recorded item can be paired with a real one, with no more than the allowance left.
+pub spec fn satisfies(parents: [Int], real: [Int], recorded: [Int], allowance: Allowance) -> Bool {
+  are_counts(parents, real)
+    and can_pair(parents, real, recorded)
+    and may_miss(allowance, real.sum() - recorded.sum())
 }
 
 // Whether every category has at least as many items by `more` as by `fewer`.
@@ -103,19 +122,46 @@ pub spec fn covers(parents: [Int], more: [Int], fewer: [Int]) -> Bool {
 
 pub spec data Description { counts: List<Int> }
 
-// Whether at least `least` of these items are in the category, whatever they really are.
-pub spec fn has_at_least(parents: [Int], counts: [Int], category: Int, least: Int) -> Bool {
+// Whether all items that satisfy the first description satisfy the second.
+pub spec fn is_detail_of(
+  parents: [Int],
+  detailed: [Int],
+  detailed_allowance: Allowance,
+  broad: [Int],
+  broad_allowance: Allowance,
+) -> Bool {
   every truth: Description {
-    if are_counts(parents, truth.counts) and could_detail(parents, truth.counts, counts) {
+    if satisfies(parents, truth.counts, detailed, detailed_allowance) {
+      satisfies(parents, truth.counts, broad, broad_allowance)
+    }
+  }
+}
+
+// Whether at least `least` items are in the category, whatever they really are.
+pub spec fn has_at_least(
+  parents: [Int],
+  counts: [Int],
+  allowance: Allowance,
+  category: Int,
+  least: Int,
+) -> Bool {
+  every truth: Description {
+    if satisfies(parents, truth.counts, counts, allowance) {
       total_in(parents, truth.counts, category) >= least
     }
   }
 }
 
-// Whether no more than `limit` of these items can be in the category, whatever they really are.
-pub spec fn allows_at_most(parents: [Int], counts: [Int], category: Int, limit: Int) -> Bool {
+// Whether no more than `limit` items can be in the category, whatever they really are.
+pub spec fn allows_at_most(
+  parents: [Int],
+  counts: [Int],
+  allowance: Allowance,
+  category: Int,
+  limit: Int,
+) -> Bool {
   every truth: Description {
-    if are_counts(parents, truth.counts) and could_detail(parents, truth.counts, counts) {
+    if satisfies(parents, truth.counts, counts, allowance) {
       total_in(parents, truth.counts, category) <= limit
     }
   }

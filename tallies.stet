@@ -2,27 +2,28 @@
 
 pub module
 
-part laws
+part laws, proofs/reconciling
 
 // No count, however large, may crash the program that imports this, and no links may hang it.
 must not panic
 must terminate
 
 import ./meaning {
-  allows_at_most, could_detail, covers, depth_of, has_at_least, need_at_least, recorded_as,
-  total_in,
+  Description, allows_at_most, covers, depth_of, has_at_least, is_detail_of, may_miss,
+  need_at_least, recorded_as, satisfies, total_in,
 }
 import ./proofs/merging {
-  children_need, has_room, limits_are_tight, merge_details_both, merge_is_broadest, need_in,
-  need_is_a_minimum, own_need, shared_items_fit,
+  children_need, covering_meets_need, merge_covers_both, merge_has_what_is_needed, need_can_be_met,
+  need_in, need_is_a_minimum, need_is_in_range, own_need,
 }
 import ./proofs/pairing { totals_decide }
 import ./proofs/room {
-  count_above, room_can_be_filled, room_in, room_is_a_limit, room_is_in_range, total_is_the_fewest,
+  count_above, detail_stays_in_room, room_can_be_filled, room_in, room_is_a_limit, room_is_in_range,
+  total_is_the_fewest, totals_and_ceilings_decide,
 }
 import ./proofs/totals {
-  children_fit, children_total, only_its_total_falls, root_total_is_sum, total_splits,
-  totals_fix_counts,
+  children_fit, children_total, only_its_total_falls, root_total_is_sum, total_is_in_range,
+  total_splits, totals_add_up, totals_fix_counts,
 }
 import ./tree as trees { quoted }
 
@@ -216,12 +217,12 @@ pub fn Tally.at_least(self, category: Str) -> Count fails UnknownCategory {
   claim succeeds == @tree.has(category)
   claim if fails UnknownCategory(unknown) { unknown.name == category }
   claim if succeeds {
-    has_at_least(@tree.parents(), @counts, @tree.number(category), result)
-      and not has_at_least(@tree.parents(), @counts, @tree.number(category), result + 1)
+    has_at_least(@tree.parents(), @counts, @allowance, @tree.number(category), result)
+      and not has_at_least(@tree.parents(), @counts, @allowance, @tree.number(category), result + 1)
   }
 
   at = @tree.number(category)
-  proof total_is_the_fewest(@tree.parents(), @counts, at)
+  proof total_is_the_fewest(@tree.parents(), @counts, @allowance, at)
   @totals[at]
 }
 
@@ -241,15 +242,22 @@ pub fn Tally.at_most(self, category: Str) -> Count fails UnknownCategory | NoLim
   claim succeeds == (@tree.has(category) and @has_limit())
   claim if fails UnknownCategory(unknown) { unknown.name == category }
   claim if succeeds {
-    allows_at_most(@tree.parents(), @counts, @tree.number(category), result)
-      and not allows_at_most(@tree.parents(), @counts, @tree.number(category), result - 1)
+    allows_at_most(@tree.parents(), @counts, @allowance, @tree.number(category), result)
+      and not allows_at_most(
+        @tree.parents(),
+        @counts,
+        @allowance,
+        @tree.number(category),
+        result - 1,
+      )
   }
 
   var at = @tree.number(category)
   var most = @totals[at]
   spec room = room_in(@tree.parents(), @counts, at)
-  proof room_is_a_limit(@tree.parents(), @counts, at)
-  proof room_can_be_filled(@tree.parents(), @counts, at)
+  spec limit = room + if @allowance is :up_to(missed) { missed } else { 0 }
+  proof room_is_a_limit(@tree.parents(), @counts, @allowance, at, limit)
+  proof room_can_be_filled(@tree.parents(), @counts, @allowance, at, limit - 1)
   proof room_is_in_range(@tree.parents(), @counts, at)
   while at > 0 {
     decreases at
@@ -342,7 +350,7 @@ pub fn Tally.coarsen(self, categories: [Text]) -> Tally fails UnknownCategory {
     categories.has(unknown.name) and not @tree.has(unknown.name)
   }
 
-  claim if succeeds { @could_be_items_of(result) and result.total() == @total() }
+  claim if succeeds { @is_version_of(result) and result.total() == @total() }
   claim if succeeds { result.allowance == @allowance }
   claim if succeeds {
     every at in 1..@tree.size() {
@@ -366,7 +374,7 @@ pub fn Tally.coarsen(self, categories: [Text]) -> Tally fails UnknownCategory {
 
 // Keeps only the categories that are at most `depth` levels below the root.
 pub fn Tally.coarsen_to_depth(self, depth: Depth) -> Tally {
-  claim @could_be_items_of(result) and result.total() == @total()
+  claim @is_version_of(result) and result.total() == @total()
   claim result.allowance == @allowance
   claim every at in 1..@tree.size() {
     if depth_of(@tree.parents(), at) <= depth {
@@ -382,7 +390,7 @@ pub fn Tally.coarsen_to_depth(self, depth: Depth) -> Tally {
 fn Tally.keeping(self, is_kept: [Bool]) -> Tally {
   proved require is_kept.size == @tree.size()
   claim identical(result.tree, @tree)
-  claim @could_be_items_of(result) and result.total() == @total()
+  claim @is_version_of(result) and result.total() == @total()
   claim result.allowance == @allowance
   claim every at in 1..@tree.size() {
     if is_kept[at] { result.totals[at] == @totals[at] } else { result.counts[at] == 0 }
@@ -407,14 +415,23 @@ fn Tally.keeping(self, is_kept: [Bool]) -> Tally {
     }
   }
 
-  proof totals_decide(parents, @counts, counts)
+  proof totals_and_ceilings_decide(parents, @counts, @allowance, counts, @allowance)
   Tally.of_counts(@tree, counts, @allowance)
 }
 
-// Whether this tally's items can be paired off with `broad`'s, each with one that contains it.
-spec fn Tally.could_be_items_of(self, broad: Tally) -> Bool {
-  @tree == broad.tree and could_detail(@tree.parents(), @counts, broad.counts)
+// Whether these real items satisfy the tally.
+spec fn Tally.allows(self, real: [Int]) -> Bool {
+  satisfies(@tree.parents(), real, @counts, @allowance)
 }
+
+// Whether all items that satisfy this tally also satisfy `broad`.
+spec fn Tally.is_version_of(self, broad: Tally) -> Bool {
+  @tree == broad.tree
+    and is_detail_of(@tree.parents(), @counts, @allowance, broad.counts, broad.allowance)
+}
+
+// Whether this many items are within the tally's ceiling, if it has one.
+spec fn Tally.may_total(self, total: Int) -> Bool { may_miss(@allowance, total - @total()) }
 
 // The most items that there can be in all, or none if there's no limit.
 fn Tally.ceiling(self) -> Count? { @allowance.on_top_of(@total()) }
@@ -428,10 +445,16 @@ fn lower_limit(a: Count?, b: Count?) -> Count? {
 // `broad`. Every tally refines itself.
 pub fn Tally.refines(self, broad: Tally) -> Bool fails DifferentTrees {
   claim succeeds == (@tree == broad.tree)
-  claim if succeeds { result == @could_be_items_of(broad) }
+  claim if succeeds { result == @is_version_of(broad) }
 
   if not @tree.matches(broad.tree) { fail DifferentTrees {} }
-  proof totals_decide(@tree.parents(), @counts, broad.counts)
+  proof totals_and_ceilings_decide(
+    @tree.parents(),
+    @counts,
+    @allowance,
+    broad.counts,
+    broad.allowance,
+  )
   @ceiling() == lower_limit(@ceiling(), broad.ceiling())
     and every at, total in @totals { total >= broad.totals[at] }
 }
@@ -455,16 +478,16 @@ spec fn Conflict.is_real(self, a: Tally, b: Tally, at: Int) -> Bool {
   a.tree.categories().get(at) == @category
     and @needed > @room
     and need_at_least(parents, a.counts, b.counts, at, @needed)
-    and (allows_at_most(parents, a.counts, at, @room)
-      or allows_at_most(parents, b.counts, at, @room))
+    and (allows_at_most(parents, a.counts, a.allowance, at, @room)
+      or allows_at_most(parents, b.counts, b.allowance, at, @room))
 }
 
 // Whether `needed` is the fewest items that would do, and each tally can fill all of `room`.
 spec fn Conflict.is_exact(self, a: Tally, b: Tally, at: Int) -> Bool {
   parents = a.tree.parents()
   not need_at_least(parents, a.counts, b.counts, at, @needed + 1)
-    and not allows_at_most(parents, a.counts, at, @room - 1)
-    and not allows_at_most(parents, b.counts, at, @room - 1)
+    and not allows_at_most(parents, a.counts, a.allowance, at, @room - 1)
+    and not allows_at_most(parents, b.counts, b.allowance, at, @room - 1)
 }
 
 // Whether every category that comes after this one in the outline can fit.
@@ -479,21 +502,42 @@ spec fn all_fit_after(a: Tally, b: Tally, at: Int) -> Bool {
 // ceiling is the lower of theirs.
 pub fn Tally.reconcile(self, other: Tally) -> Tally fails DifferentTrees | Conflict | TooManyItems {
   claim (fails DifferentTrees) == (@tree != other.tree)
-  claim if succeeds {
-    result.total() == @total() and result.total() == other.total()
-  }
 
+  // Items satisfy the result exactly when they satisfy both descriptions.
   claim if succeeds {
-    result.could_be_items_of(self) and result.could_be_items_of(other)
-  }
-
-  // If any items could satisfy both, they're merged, and those items satisfy the result too.
-  claim every truth: Tally {
-    if truth.could_be_items_of(self) and truth.could_be_items_of(other) {
-      succeeds and truth.could_be_items_of(result)
+    result.tree == @tree and every truth: Description {
+      result.allows(truth.counts) == (@allows(truth.counts) and other.allows(truth.counts))
     }
   }
 
+  // What's recorded satisfies both, and any other items that do are at least as many.
+  claim if succeeds { @allows(result.counts) and other.allows(result.counts) }
+  claim if succeeds { result.total() >= max(@total(), other.total()) }
+  claim if succeeds {
+    every truth: Description {
+      if @allows(truth.counts) and other.allows(truth.counts) {
+        truth.counts.sum() >= result.total()
+      }
+    }
+  }
+
+  // The ceiling is the lower of the two.
+  claim if succeeds {
+    result.has_limit() == (@has_limit() or other.has_limit()) and every total: Int {
+      result.may_total(total) == (@may_total(total) and other.may_total(total))
+    }
+  }
+
+  // If any items satisfy both, they're merged, unless there's no limit and they're too many to
+  // count.
+  claim every truth: Description {
+    if @tree == other.tree and @allows(truth.counts) and other.allows(truth.counts) {
+      succeeds or (fails TooManyItems and truth.counts.sum() > Int.max_value())
+    }
+  }
+
+  claim if fails TooManyItems(_) { not @has_limit() and not other.has_limit() }
+  claim if fails Conflict(_) { @has_limit() or other.has_limit() }
   claim if fails Conflict(conflict) {
     any at in 0..@tree.size() {
       conflict.is_real(self, other, at)
@@ -518,7 +562,7 @@ pub fn Tally.reconcile(self, other: Tally) -> Tally fails DifferentTrees | Confl
       counts[at] == own_need(parents, @counts, other.counts, at)
     }
 
-    invariant every at in category..parents.size { has_room(parents, @counts, other.counts, at) }
+    invariant every at in category..parents.size { has_room(self, other, at) }
 
     // Both tallies may be describing the same items here, so this is a maximum and not a sum. But
     // an item can't be in two subcategories, so what those need does add up.
@@ -529,34 +573,19 @@ pub fn Tally.reconcile(self, other: Tally) -> Tally fails DifferentTrees | Confl
     )
 
     if limit is some(room) and needed > room {
-      proof need_is_a_minimum(parents, @counts, other.counts, category)
-
-      // Either tally may be the one that's short of room.
-      proof room_is_a_limit(parents, @counts, category)
-      proof room_is_a_limit(parents, other.counts, category)
-      prove every truth: Tally {
-        if truth.could_be_items_of(self) and truth.could_be_items_of(other) { needed <= room }
-      } by {
-        shared_items_fit(parents, @counts, other.counts, truth.counts, category)
-      }
-
-      proof limits_are_tight(parents, @counts, other.counts, category, needed + 1, room - 1)
+      proof conflict_is_right(self, other, category, needed, room)
+      proof shared_items_fit(self, other, category)
       proof room_rules_out_conflicts(self, other, category)
       fail Conflict { category: @tree.categories()[category], needed, room }
     }
 
+    proof need_fits(self, other, category)
     counts[category] = Int(needed - needed_below[category])
     if category > 0 { needed_below[parents[category]] += needed }
   }
 
-  proof merge_details_both(parents, @counts, other.counts, counts)
-  prove every truth: Tally {
-    if truth.could_be_items_of(self) and truth.could_be_items_of(other) {
-      could_detail(parents, truth.counts, counts)
-    }
-  } by {
-    merge_is_broadest(parents, @counts, other.counts, counts, truth.counts)
-  }
+  proof shared_items_fit(self, other, 0)
+  proof merge_total_is_needed(self, other, counts)
 
   // A total that's too large has already been a conflict, unless neither tally has a limit.
   total = Int.of(needed_below[0] + counts[0]) else fail TooManyItems {}
@@ -565,32 +594,20 @@ pub fn Tally.reconcile(self, other: Tally) -> Tally fails DifferentTrees | Confl
     none => :no_limit
   }
 
-  Tally.of_counts(@tree, counts, allowance)
-}
-
-proof fn room_rules_out_conflicts(a: Tally, b: Tally, at: Int) {
-  require a.tree == b.tree, at >= 0
-  require every later in at + 1..a.tree.size() {
-    has_room(a.tree.parents(), a.counts, b.counts, later)
-  }
-
-  claim all_fit_after(a, b, at)
-
-  prove every later in at + 1..a.tree.size() {
-    every conflict: Conflict { not conflict.is_real(a, b, later) }
-  } by {
-    limits_are_tight(a.tree.parents(), a.counts, b.counts, later, conflict.needed, conflict.room)
-  }
+  merged = Tally.of_counts(@tree, counts, allowance)
+  proof merge_allows_what_both_do(self, other, merged)
+  merged
 }
 
 // What `at_most` says of every category before it adds the allowance, in one pass.
 fn Tally.rooms(self) -> List<Count> {
   claim result.size == @tree.size()
   claim every at, room in result { room == room_in(@tree.parents(), @counts, at) }
+  claim every room in result { room <= @total() }
 
   var rooms: List<Count> = [@total()]
   for category in 1..@tree.size() {
-    invariant rooms.size == category
+    invariant rooms.size == category and every room in rooms { room <= @total() }
     invariant every at, room in rooms { room == room_in(@tree.parents(), @counts, at) }
 
     proof room_is_in_range(@tree.parents(), @counts, category)

@@ -1,25 +1,27 @@
-// Hall's marriage theorem, for a tree: two descriptions' items can be paired off exactly when they
-// have the same total, and the detailed one has at least as many in every category.
+// Hall's marriage theorem, for a tree: each recorded item can be paired with a real one exactly
+// when there are at least as many real ones in every category.
 import ../meaning {
-  Item, Pairing, are_counts, could_detail, covers, is_inside, is_tree, pairs_off, total_in,
+  Item, Pairing, are_counts, can_pair, covers, is_inside, is_tree, may_miss, pairs_off, satisfies,
+  total_in,
 }
+import ../tallies { Allowance }
 import ./totals { one_count_changes, root_holds, root_total_is_sum, total_is_in_range }
 
-pub proof fn totals_decide(parents: [Int], detailed: [Int], broad: [Int]) {
-  require is_tree(parents), are_counts(parents, detailed), are_counts(parents, broad)
-  claim could_detail(parents, detailed, broad)
-    == (detailed.sum() == broad.sum() and covers(parents, detailed, broad))
+pub proof fn totals_decide(parents: [Int], real: [Int], recorded: [Int], allowance: Allowance) {
+  require is_tree(parents), are_counts(parents, recorded)
+  claim satisfies(parents, real, recorded, allowance)
+    == (are_counts(parents, real)
+      and covers(parents, real, recorded)
+      and may_miss(allowance, real.sum() - recorded.sum()))
 
-  if detailed.sum() == broad.sum() and covers(parents, detailed, broad) {
-    covering_pairs_off(parents, detailed, broad)
-  }
+  if are_counts(parents, real) {
+    if covers(parents, real, recorded) { covering_pairs_off(parents, real, recorded) }
 
-  prove every pairing: Pairing {
-    if pairs_off(parents, detailed, broad, pairing.items) {
-      detailed.sum() == broad.sum() and covers(parents, detailed, broad)
+    prove every pairing: Pairing {
+      if pairs_off(parents, real, recorded, pairing.items) { covers(parents, real, recorded) }
+    } by {
+      pairing_covers(parents, real, recorded, pairing.items)
     }
-  } by {
-    pairing_covers(parents, detailed, broad, pairing.items)
   }
 }
 
@@ -27,7 +29,7 @@ proof fn pairing_covers(parents: [Int], detailed: [Int], broad: [Int], items: [I
   require detailed.size == parents.size, broad.size == parents.size
   require pairs_off(parents, detailed, broad, items)
   decreases items.size
-  claim detailed.sum() == broad.sum() and covers(parents, detailed, broad)
+  claim covers(parents, detailed, broad)
 
   if items.size > 0 {
     item = items[items.size - 1]
@@ -41,6 +43,13 @@ proof fn pairing_covers(parents: [Int], detailed: [Int], broad: [Int], items: [I
       one_count_changes(parents, broad, other_broad, item.broad, at)
       containers_nest(parents, item.detailed, item.broad, at)
     }
+  } else {
+    prove every at in 0..parents.size {
+      total_in(parents, detailed, at) >= total_in(parents, broad, at)
+    } by {
+      total_is_in_range(parents, detailed, at)
+      total_is_in_range(parents, broad, at)
+    }
   }
 }
 
@@ -48,9 +57,9 @@ proof fn pairing_covers(parents: [Int], detailed: [Int], broad: [Int], items: [I
 // and does the same with those that are left.
 proof fn covering_pairs_off(parents: [Int], detailed: [Int], broad: [Int]) {
   require is_tree(parents), are_counts(parents, detailed), are_counts(parents, broad)
-  require detailed.sum() == broad.sum(), covers(parents, detailed, broad)
+  require covers(parents, detailed, broad)
   decreases broad.sum()
-  claim could_detail(parents, detailed, broad)
+  claim can_pair(parents, detailed, broad)
 
   if broad.sum() == 0 {
     // With no items, the empty pairing will do.
@@ -75,7 +84,7 @@ proof fn covering_pairs_off(parents: [Int], detailed: [Int], broad: [Int]) {
     covering_pairs_off(parents, other_detailed, other_broad)
     prove every rest: Pairing {
       if pairs_off(parents, other_detailed, other_broad, rest.items) {
-        could_detail(parents, detailed, broad)
+        can_pair(parents, detailed, broad)
       }
     } by {
       shows(parents, detailed, broad, Pairing {
@@ -87,7 +96,7 @@ proof fn covering_pairs_off(parents: [Int], detailed: [Int], broad: [Int]) {
 
 proof fn shows(parents: [Int], detailed: [Int], broad: [Int], pairing: Pairing) {
   require pairs_off(parents, detailed, broad, pairing.items)
-  claim could_detail(parents, detailed, broad)
+  claim can_pair(parents, detailed, broad)
 }
 
 spec fn one_fewer(counts: [Int], at: Int) -> List<Int> {

@@ -1,7 +1,9 @@
 // Lemmas on the fewest and the most items that a description lets a category have.
 import ../meaning {
-  Description, allows_at_most, are_counts, could_detail, covers, has_at_least, is_tree, total_in,
+  Description, allows_at_most, are_counts, covers, has_at_least, is_detail_of, is_tree, may_miss,
+  satisfies, total_in,
 }
+import ../tallies { Allowance }
 import ./pairing { totals_decide }
 import ./totals { children_fit, children_total, one_count_changes, root_total_is_sum, total_splits }
 
@@ -13,62 +15,193 @@ pub spec fn count_above(parents: [Int], counts: [Int], category: Int) -> Int {
   (counts.get(parents[category]) else 0) + count_above(parents, counts, parents[category])
 }
 
+// The recorded items that could be in this category.
 pub spec fn room_in(parents: [Int], counts: [Int], category: Int) -> Int {
   total_in(parents, counts, category) + count_above(parents, counts, category)
 }
 
-pub proof fn room_is_a_limit(parents: [Int], counts: [Int], category: Int) {
+pub proof fn room_is_a_limit(
+  parents: [Int],
+  counts: [Int],
+  allowance: Allowance,
+  category: Int,
+  limit: Int,
+) {
   require is_tree(parents), are_counts(parents, counts), 0 <= category < parents.size
-  claim allows_at_most(parents, counts, category, room_in(parents, counts, category))
+  claim if not may_miss(allowance, limit + 1 - room_in(parents, counts, category)) {
+    allows_at_most(parents, counts, allowance, category, limit)
+  }
 
   prove every truth: Description {
-    if are_counts(parents, truth.counts) and could_detail(parents, truth.counts, counts) {
-      total_in(parents, truth.counts, category) <= room_in(parents, counts, category)
+    if satisfies(parents, truth.counts, counts, allowance) {
+      may_miss(
+        allowance,
+        total_in(parents, truth.counts, category) - room_in(parents, counts, category),
+      )
     }
   } by {
-    totals_decide(parents, truth.counts, counts)
+    totals_decide(parents, truth.counts, counts, allowance)
     detail_stays_in_room(parents, truth.counts, counts, category)
   }
 }
 
-pub proof fn total_is_the_fewest(parents: [Int], counts: [Int], category: Int) {
+pub proof fn total_is_the_fewest(
+  parents: [Int],
+  counts: [Int],
+  allowance: Allowance,
+  category: Int,
+) {
   require is_tree(parents), are_counts(parents, counts), 0 <= category < parents.size
-  claim has_at_least(parents, counts, category, total_in(parents, counts, category))
-  claim not has_at_least(parents, counts, category, total_in(parents, counts, category) + 1)
+  require may_miss(allowance, 0)
+  claim has_at_least(parents, counts, allowance, category, total_in(parents, counts, category))
+  claim not has_at_least(
+    parents,
+    counts,
+    allowance,
+    category,
+    total_in(parents, counts, category) + 1,
+  )
 
   prove every truth: Description {
-    if are_counts(parents, truth.counts) and could_detail(parents, truth.counts, counts) {
+    if satisfies(parents, truth.counts, counts, allowance) {
       total_in(parents, truth.counts, category) >= total_in(parents, counts, category)
     }
   } by {
-    totals_decide(parents, truth.counts, counts)
+    totals_decide(parents, truth.counts, counts, allowance)
   }
 
-  // The items may be no more specific than they were recorded.
-  could_be(parents, counts, Description { counts }, category)
+  // The items may be just as they were recorded.
+  could_be(parents, counts, allowance, Description { counts }, category)
 }
 
-pub proof fn room_can_be_filled(parents: [Int], counts: [Int], category: Int) {
+pub proof fn room_can_be_filled(
+  parents: [Int],
+  counts: [Int],
+  allowance: Allowance,
+  category: Int,
+  limit: Int,
+) {
   require is_tree(parents), are_counts(parents, counts), 0 <= category < parents.size
-  claim not allows_at_most(parents, counts, category, room_in(parents, counts, category) - 1)
+  require may_miss(allowance, 0)
+  claim if may_miss(allowance, limit + 1 - room_in(parents, counts, category)) {
+    not allows_at_most(parents, counts, allowance, category, limit)
+  }
 
-  pushing_down_fills_room(parents, counts, category)
-  could_be(
-    parents,
-    counts,
-    Description { counts: pushed_down(parents, counts, category) },
-    category,
-  )
+  missed = max(limit + 1 - room_in(parents, counts, category), 0)
+  if may_miss(allowance, missed) {
+    pushing_down_fills_room(parents, counts, category)
+    pushed = pushed_down(parents, counts, category)
+    more_items_cover(parents, pushed, category, missed)
+    could_be(
+      parents,
+      counts,
+      allowance,
+      Description { counts: with_more(pushed, category, missed) },
+      category,
+    )
+  }
 }
 
 // One way that the items could be rules out any limit that it breaks.
-proof fn could_be(parents: [Int], counts: [Int], truth: Description, category: Int) {
+proof fn could_be(
+  parents: [Int],
+  counts: [Int],
+  allowance: Allowance,
+  truth: Description,
+  category: Int,
+) {
   require is_tree(parents), are_counts(parents, counts), are_counts(parents, truth.counts)
-  require truth.counts.sum() == counts.sum(), covers(parents, truth.counts, counts)
-  claim not has_at_least(parents, counts, category, total_in(parents, truth.counts, category) + 1)
-  claim not allows_at_most(parents, counts, category, total_in(parents, truth.counts, category) - 1)
+  require may_miss(allowance, truth.counts.sum() - counts.sum()),
+    covers(parents, truth.counts, counts)
+  claim satisfies(parents, truth.counts, counts, allowance)
+  claim not has_at_least(
+    parents,
+    counts,
+    allowance,
+    category,
+    total_in(parents, truth.counts, category) + 1,
+  )
+  claim not allows_at_most(
+    parents,
+    counts,
+    allowance,
+    category,
+    total_in(parents, truth.counts, category) - 1,
+  )
 
-  totals_decide(parents, truth.counts, counts)
+  totals_decide(parents, truth.counts, counts, allowance)
+}
+
+// One description is a more detailed version of another exactly when it records at least as many in
+// every category, and its ceiling is no higher.
+pub proof fn totals_and_ceilings_decide(
+  parents: [Int],
+  a: [Int],
+  a_allowance: Allowance,
+  b: [Int],
+  b_allowance: Allowance,
+) {
+  require is_tree(parents), are_counts(parents, a), are_counts(parents, b), may_miss(a_allowance, 0)
+
+  spec has_lower_ceiling = match a_allowance {
+    :up_to(missed) => may_miss(b_allowance, a.sum() + missed - b.sum())
+    :no_limit => b_allowance is :no_limit
+  }
+
+  claim is_detail_of(parents, a, a_allowance, b, b_allowance)
+    == (covers(parents, a, b) and has_lower_ceiling)
+
+  if covers(parents, a, b) and has_lower_ceiling {
+    prove every truth: Description {
+      if satisfies(parents, truth.counts, a, a_allowance) {
+        satisfies(parents, truth.counts, b, b_allowance)
+      }
+    } by {
+      totals_decide(parents, truth.counts, a, a_allowance)
+      totals_decide(parents, truth.counts, b, b_allowance)
+    }
+  } else {
+    // Then the items may be just as `a` recorded them, or else have more than `b` allows.
+    missed = if not covers(parents, a, b) {
+      0
+    } else if a_allowance is :up_to(most) {
+      most
+    } else if b_allowance is :up_to(most) {
+      max(b.sum() + most + 1 - a.sum(), 0)
+    } else {
+      0
+    }
+
+    more_items_cover(parents, a, 0, missed)
+    truth = Description { counts: with_more(a, 0, missed) }
+    prove if missed == 0 { truth.counts == a }
+    could_be(parents, a, a_allowance, truth, 0)
+    totals_decide(parents, truth.counts, b, b_allowance)
+    prove not satisfies(parents, truth.counts, b, b_allowance)
+  }
+}
+
+spec fn with_more(counts: [Int], category: Int, more: Int) -> List<Int> {
+  require 0 <= category < counts.size
+
+  counts.with_item_at(category, counts[category] + more)
+}
+
+proof fn more_items_cover(parents: [Int], counts: [Int], category: Int, more: Int) {
+  require are_counts(parents, counts), 0 <= category < parents.size, more >= 0
+
+  spec after = with_more(counts, category, more)
+
+  claim are_counts(parents, after) and after.sum() == counts.sum() + more
+  claim covers(parents, after, counts)
+  claim total_in(parents, after, category) == total_in(parents, counts, category) + more
+
+  one_count_changes(parents, counts, after, category, category)
+  prove every at in 0..parents.size {
+    total_in(parents, after, at) >= total_in(parents, counts, at)
+  } by {
+    one_count_changes(parents, counts, after, category, at)
+  }
 }
 
 // The counts if every item that's known only by a broader category turns out to be in this one.
@@ -112,10 +245,10 @@ proof fn pushing_down_fills_room(parents: [Int], counts: [Int], category: Int) {
 
 pub proof fn detail_stays_in_room(parents: [Int], detailed: [Int], broad: [Int], category: Int) {
   require is_tree(parents), are_counts(parents, detailed), are_counts(parents, broad)
-  require detailed.sum() == broad.sum(), covers(parents, detailed, broad)
-  require 0 <= category < parents.size
+  require covers(parents, detailed, broad), 0 <= category < parents.size
   decreases category
-  claim total_in(parents, detailed, category) <= room_in(parents, broad, category)
+  claim total_in(parents, detailed, category)
+    <= room_in(parents, broad, category) + detailed.sum() - broad.sum()
 
   if category == 0 {
     root_total_is_sum(parents, detailed)

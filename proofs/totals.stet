@@ -106,6 +106,19 @@ pub proof fn total_is_in_range(parents: [Int], counts: [Int], category: Int) {
   }
 }
 
+pub proof fn totals_add_up(parents: [Int], a: [Int], b: [Int], both: [Int], category: Int) {
+  require a.size == both.size, b.size == both.size
+  require every at, count in both { count == a[at] + b[at] }
+  claim both.sum() == a.sum() + b.sum()
+  claim total_in(parents, both, category)
+    == total_in(parents, a, category) + total_in(parents, b, category)
+
+  if both.size > 0 {
+    last = both.size - 1
+    totals_add_up(parents, a[..last], b[..last], both[..last], category)
+  }
+}
+
 // Changing one count changes the totals of just the categories that it's inside.
 pub proof fn one_count_changes(
   parents: [Int],
