@@ -53,7 +53,6 @@ pub proof fn real_items_satisfy_the_sum(
     totals_decide(parents, first, a.counts, a.allowance)
     totals_decide(parents, second, b.counts, b.allowance)
     totals_decide(parents, both, pooled.counts, pooled.allowance)
-    totals_add_up(parents, first, second, both, 0)
     prove every at in 0..parents.size {
       total_in(parents, both, at) >= total_in(parents, pooled.counts, at)
     } by {

@@ -607,7 +607,6 @@ fn Tally.rooms(self) -> List<Count> {
 
   var rooms: List<Count> = [@total()]
   for category in 1..@tree.size() {
-    invariant rooms.size == category and every room in rooms { room <= @total() }
     invariant every at, room in rooms { room == room_in(@tree.parents(), @counts, at) }
 
     proof room_is_in_range(@tree.parents(), @counts, category)

@@ -34,10 +34,10 @@ pub proof fn need_is_in_range(parents: [Int], a: [Int], b: [Int], category: Int,
   if from < parents.size {
     need_is_in_range(parents, a, b, category, from + 1)
     need_is_in_range(parents, a, b, from, from + 1)
+
+    // In each description, a child's total has its own children's in it.
     total_splits(parents, a, from, from + 1)
     total_splits(parents, b, from, from + 1)
-    total_is_in_range(parents, a, from)
-    total_is_in_range(parents, b, from)
   }
 }
 

@@ -43,13 +43,6 @@ proof fn pairing_covers(parents: [Int], detailed: [Int], broad: [Int], items: [I
       one_count_changes(parents, broad, other_broad, item.broad, at)
       containers_nest(parents, item.detailed, item.broad, at)
     }
-  } else {
-    prove every at in 0..parents.size {
-      total_in(parents, detailed, at) >= total_in(parents, broad, at)
-    } by {
-      total_is_in_range(parents, detailed, at)
-      total_is_in_range(parents, broad, at)
-    }
   }
 }
 

@@ -25,10 +25,7 @@ proof fn need_fits(a: Tally, b: Tally, at: Int) {
   need_is_in_range(parents, a.counts, b.counts, at, at + 1)
   total_splits(parents, a.counts, at, at + 1)
   total_splits(parents, b.counts, at, at + 1)
-  total_is_in_range(parents, a.counts, at)
-  total_is_in_range(parents, b.counts, at)
   if at > 0 {
-    need_is_in_range(parents, a.counts, b.counts, parents[at], at)
     children_fit(parents, a.counts, at)
     children_fit(parents, b.counts, at)
   }
@@ -45,10 +42,13 @@ proof fn shared_items_fit(a: Tally, b: Tally, at: Int) {
       has_room(a, b, at) and truth.counts.sum() >= need_in(parents, a.counts, b.counts, at)
     }
   } by {
+    // The real items are at least what the category needs.
     totals_decide(parents, truth.counts, a.counts, a.allowance)
     totals_decide(parents, truth.counts, b.counts, b.allowance)
     covering_meets_need(parents, a.counts, b.counts, truth.counts, at)
     total_is_in_range(parents, truth.counts, at)
+
+    // They're also within each description's room.
     detail_stays_in_room(parents, truth.counts, a.counts, at)
     detail_stays_in_room(parents, truth.counts, b.counts, at)
   }
@@ -93,6 +93,8 @@ proof fn room_rules_out_conflicts(a: Tally, b: Tally, at: Int) {
     every conflict: Conflict { not conflict.is_real(a, b, later) }
   } by {
     need_can_be_met(parents, a.counts, b.counts, later)
+
+    // Neither tally is the one that's short of room.
     room_can_be_filled(parents, a.counts, a.allowance, later, conflict.room)
     room_can_be_filled(parents, b.counts, b.allowance, later, conflict.room)
   }
@@ -132,6 +134,7 @@ proof fn merge_allows_what_both_do(a: Tally, b: Tally, merged: Tally) {
   }
 
   claim a.allows(merged.counts) and b.allows(merged.counts) by {
+    // The merged counts cover themselves, and so cover each description.
     totals_decide(parents, merged.counts, a.counts, a.allowance)
     totals_decide(parents, merged.counts, b.counts, b.allowance)
     merge_covers_both(parents, a.counts, b.counts, merged.counts, merged.counts)

@@ -157,6 +157,7 @@ pub proof fn totals_and_ceilings_decide(
         satisfies(parents, truth.counts, b, b_allowance)
       }
     } by {
+      // Satisfying either one comes down to a comparison of totals.
       totals_decide(parents, truth.counts, a, a_allowance)
       totals_decide(parents, truth.counts, b, b_allowance)
     }
@@ -173,11 +174,11 @@ pub proof fn totals_and_ceilings_decide(
     }
 
     more_items_cover(parents, a, 0, missed)
+
+    // These items satisfy `a`, and don't satisfy `b`.
     truth = Description { counts: with_more(a, 0, missed) }
-    prove if missed == 0 { truth.counts == a }
     could_be(parents, a, a_allowance, truth, 0)
     totals_decide(parents, truth.counts, b, b_allowance)
-    prove not satisfies(parents, truth.counts, b, b_allowance)
   }
 }
 
@@ -195,13 +196,6 @@ proof fn more_items_cover(parents: [Int], counts: [Int], category: Int, more: In
   claim are_counts(parents, after) and after.sum() == counts.sum() + more
   claim covers(parents, after, counts)
   claim total_in(parents, after, category) == total_in(parents, counts, category) + more
-
-  one_count_changes(parents, counts, after, category, category)
-  prove every at in 0..parents.size {
-    total_in(parents, after, at) >= total_in(parents, counts, at)
-  } by {
-    one_count_changes(parents, counts, after, category, at)
-  }
 }
 
 // The counts if every item that's known only by a broader category turns out to be in this one.
@@ -251,6 +245,7 @@ pub proof fn detail_stays_in_room(parents: [Int], detailed: [Int], broad: [Int],
     <= room_in(parents, broad, category) + detailed.sum() - broad.sum()
 
   if category == 0 {
+    // The root has all of each description's items.
     root_total_is_sum(parents, detailed)
     root_total_is_sum(parents, broad)
   } else {
