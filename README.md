@@ -24,38 +24,68 @@ fn main() {
 
 Each item is recorded once, under the most specific category that it's known by. So Ana's four ducks don't include her two mallards, and she saw nine birds. demo/main.stet is a longer example, which also handles a conflict.
 
+## Counts that may have missed some
+Two people who count one flock rarely reach the same total. So a tally has an *allowance*, which is the most items that it may have missed: `:up_to(n)` or `:no_limit`. It's `:up_to(0)` until you change it.
+
+```stet
+ana = Tally.new(birds, [("duck", 50), ("gull", 40)]).with_allowance(:up_to(5))
+ben = Tally.new(birds, [("duck", 18), ("mallard", 30), ("gull", 43)]).with_allowance(:up_to(5))
+
+// Ana recorded 90 birds, and Ben 91.
+flock = ana.reconcile(ben)
+Console.print("{flock}")  // 20 duck, 30 mallard, 43 gull, and up to 2 more
+Console.print("{flock.total()}")  // 93
+Console.print("{flock.at_least("duck")} to {flock.at_most("duck")}")  // 50 to 52
+```
+
+Real items *satisfy* a tally if each recorded item can be paired with a different real one, in its category or inside it, and no more than the allowance are left over. Those may be in any category. The recorded items plus a numbered allowance are the tally's *ceiling*, which is 95 for Ana.
+
+To store a tally, keep both its entries and its allowance, along with the tree's root and links. The entries alone would make a tally that missed nothing.
+
+```stet
+(entries, allowance) = (flock.entries(), flock.allowance)
+again = Tally.new(birds, entries).with_allowance(allowance)
+Console.print("{again == flock}")  // true
+```
+
+## Calls
+The numbers for Ana's ducks are from the first example.
+
 | Call | What it does |
 |-|-|
 | `Tree.new(root, links)` | Makes a tree from (category, parent) links, in any order. It fails with a `TreeError` if they don't form a tree under that root. |
 | `tree.categories()`, `has(name)`, `parent(name)` | Read the tree. |
 | `Tally.new(tree, entries)` | Makes a tally from (category, count) entries. Entries for the same category add up, and a `NegativeCount` is refused. |
-| `a.add(b)` | Pools tallies of different items. |
-| `a.reconcile(b)` | Merges two descriptions of the same items, or fails with a `Conflict`. To merge more, call it again, in any order. |
-| `a.refines(b)` | Says whether `a` could be a more detailed version of `b`. |
-| `a.coarsen(categories)` | Moves each item to the nearest of these categories that contains it, or else to the root. |
+| `a.with_allowance(allowance)` | Returns the same tally with this `Allowance` in place of its own. A `NegativeAllowance` is refused. |
+| `a.add(b)` | Pools tallies of different items, and adds their allowances. If either has no limit, the result has none. |
+| `a.reconcile(b)` | Merges two descriptions of the same items, or fails with a `Conflict`. The result records the fewest items that would do, and has the lower ceiling. To merge more, call it again, in any order. |
+| `a.refines(b)` | Says whether `a` is a more detailed version of `b`: all items that satisfy `a` satisfy `b`. |
+| `a.coarsen(categories)` | Moves each item to the nearest of these categories that contains it, or else to the root. It keeps the allowance. |
 | `a.coarsen_to_depth(n)` | Does the same with the categories down to `n` levels below the root. |
 | `a.count(name)` | The items known by just that category: 4 for Ana's ducks. |
-| `a.at_least(name)`, `at_most(name)` | The items that must be in it, and that could be: 6 and 9 for Ana's ducks. |
-| `a.total()`, `entries()`, `tree` | The number of items, the counts that aren't 0, and the tree. |
+| `a.at_least(name)`, `at_most(name)` | The items that must be in it, and that could be: 6 and 9 for Ana's ducks. `at_most` includes the allowance, and fails with `NoLimit` if that has none. |
+| `a.total()`, `entries()` | The number of recorded items, and the counts that aren't 0. |
+| `a.allowance`, `tree` | The allowance and the tree. |
 
-A `Conflict` has the `category` that can't fit, the number of items that are `needed` there, and the smaller number that one description has `room` for. A name that isn't in the tree fails with `UnknownCategory`, mixing trees with `DifferentTrees`, and a total that doesn't fit in an Int with `TooManyItems`. Every failure prints as a sentence, on one line. A tally prints its names as they are, for people to read, so to store or compare one, use `entries` or `==`.
+A `Conflict` has the `category` that can't fit, the number of items that are `needed` there, and the smaller number that one description has `room` for, with its allowance. A tally with no limit always has room. A name that isn't in the tree fails with `UnknownCategory`, mixing trees with `DifferentTrees`, and a total or a ceiling that doesn't fit in an Int with `TooManyItems`. Every failure prints as a sentence, on one line. A tally prints its names as they are, for people to read, so store one as above, and compare with `==`, which needs equal allowances too.
 
-Tallies share their tree, and each takes 16 bytes for every category in it. Making, combining or comparing tallies takes time in proportion to the size of the tree, however large the counts are. Adding two over a million categories takes about 20 ms. `at_most` takes time in proportion to its category's depth.
+Tallies share their tree, and each takes 16 bytes for every category in it. Making, combining or comparing tallies takes time in proportion to the size of the tree, however large the counts and allowances are. Adding two over a million categories takes about 20 ms. `at_most` takes time in proportion to its category's depth.
 
 ## What's proved
-Here, some items *satisfy* a description if they can be paired off with its items, each with one in the same category or a broader one.
-
 - **A tree** has the root and the links that it was given, and no others, and `categories`, `has` and `parent` report them. Links are only refused for a fault that they really have, at the category that's named.
 - **The outline** that `categories` returns has each name once, depth first, with siblings in the order of their bytes.
 - **Two trees are equal** exactly when they have the same root and links, and a call fails with `DifferentTrees` exactly when they aren't.
-- **`Tally.new`** succeeds exactly when every name is in the tree, no count is negative and the total fits. Then `count` gives each name the sum of its entries, and `total` gives the sum of them all.
-- **A refusal is for a real fault.** An `UnknownCategory` has a name that the call was given and the tree lacks, and a `NegativeCount` has one of the negative entries. `TooManyItems` means that the positive counts add up to more than an Int holds.
-- **`entries`** lists each count that isn't 0 once, under its own name, in the outline's order. Passing that list to `Tally.new` makes an equal tally.
-- **`at_least` and `at_most`** are exact. Any items that satisfy the tally have a number between the two in that category, and both limits can be reached.
-- **Adding** gives each category the sum of its two counts. On one tree, it only fails if the total is too large.
-- **Coarsening** keeps the total, and the original items satisfy the result. Each category that's kept has as many items inside it as before. No other has a count of its own, except the root.
-- **`a.refines(b)`** is true exactly when `a`'s items satisfy `b`.
-- **Reconciling** on one tree succeeds exactly when some items satisfy both descriptions. The result has the same total as each, and satisfies both. It assumes nothing more: any items that satisfy both also satisfy the result.
+- **`Tally.new`** succeeds exactly when every name is in the tree, no count is negative and the total fits. Then `count` gives each name the sum of its entries, `total` gives the sum of them all, and the allowance is 0.
+- **`with_allowance`** succeeds exactly when the allowance isn't negative and any ceiling fits, and changes nothing else. No tally has a negative allowance, or a ceiling that doesn't fit.
+- **A refusal is for a real fault.** An `UnknownCategory` has a name that the call was given and the tree lacks, and a `NegativeCount` has one of the negative entries. A `NegativeAllowance` has the one that was given. From `Tally.new`, `TooManyItems` means that the positive counts add up to more than an Int holds.
+- **`entries`** lists each count that isn't 0 once, under its own name, in the outline's order. Passing that list to `Tally.new`, and then the allowance to `with_allowance`, makes an equal tally.
+- **`at_least` and `at_most`** are exact. Any items that satisfy the tally have a number between the two in that category, and both limits can be reached. For a name in the tree, `at_most` fails exactly when the allowance has no limit.
+- **Adding** gives each category the sum of its two counts, and adds the allowances, or has no limit if either has none. Items that satisfy one tally, together with items that satisfy the other, satisfy the sum. On one tree, it only fails if the total or the ceiling is too large.
+- **Coarsening** keeps the total and the allowance, and any items that satisfy the original satisfy the result. Each category that's kept has as many recorded items inside it as before. No other has a count of its own, except the root.
+- **`a.refines(b)`** is true exactly when all items that satisfy `a` satisfy `b`.
+- **Reconciling** on one tree succeeds exactly when some items satisfy both descriptions, with one exception. Two with no limit never conflict, but fail with `TooManyItems` if it takes more items than an Int holds to satisfy both.
+- **Items satisfy a merged tally** exactly when they satisfy both descriptions. Its own recorded items satisfy both, and no fewer would. Its ceiling is the lower of the two, and it has no limit only if neither has one.
+- **With allowances of 0,** a merged tally has the same total as each description and an allowance of 0, and a tally only refines one with the same total.
 - **The order of reconciling** two or three descriptions changes neither whether they merge nor the merged tally. Swapping two gives the same conflict, but with three, another order may name another category.
 - **A conflict is real, and its numbers are exact.** `needed` is the fewest items in the category that could hold what both descriptions put there. `room` is the most that the stricter of them allows, and that's fewer. No later category in the outline has that problem, so none inside this one does.
 - **Every call returns or fails,** whatever it's given, unless that's a negative depth. Nothing in the package panics, not even printing, so no sum overflows and no index is out of range.
@@ -65,9 +95,10 @@ The proofs say nothing about time, running out of memory, or more categories tha
 ## What's only tested
 - How a tally or a failure prints.
 - That of several faults in some entries, or several unknown names, the first is reported.
-- That a million categories take neither quadratic time nor too much stack.
+- That tallies with different allowances aren't equal.
+- That a million categories take neither quadratic time nor too much stack, even with the largest allowance.
 
-The tests also compare the package with a model that tries every pairing of items. It shares no definitions with the claims, so it checks those too.
+The tests also compare the package with a model that tries every pairing of items, with and without allowances. It shares no definitions with the claims, so it checks those too.
 
 ## What's checked at run time
 A negative depth for `coarsen_to_depth` isn't a `Depth`, so it panics where the caller passes it. For a number from outside, use `Depth.of(n)`, which is none if it's negative.

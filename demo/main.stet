@@ -27,4 +27,15 @@ fn main() {
   // Ana saw six ducks among nine birds, so four of them can't have been gulls.
   rumor = Tally.new(birds, [("gull", 4), ("bird", 5)])
   _ = ana.reconcile(rumor) catch Conflict(conflict) { Console.print("Four gulls?  {conflict}") }
+
+  // On the shore, each of them may have missed up to five birds, so their totals needn't agree.
+  ana_shore = Tally.new(birds, [("duck", 50), ("gull", 40)]).with_allowance(:up_to(5))
+  ben_shore =
+    Tally.new(birds, [("duck", 18), ("mallard", 30), ("gull", 43)]).with_allowance(:up_to(5))
+  shore = ana_shore.reconcile(ben_shore)
+  Console.print("The shore:   {shore}")
+
+  // These two are all that has to be stored, beside the tree.
+  (entries, allowance) = (shore.entries(), shore.allowance)
+  Console.print("Made again:  {Tally.new(birds, entries).with_allowance(allowance)}")
 }

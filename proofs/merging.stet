@@ -1,6 +1,6 @@
 // Lemmas on the fewest items that two descriptions let a category have.
 import ../meaning { Description, are_counts, covers, is_tree, need_at_least, total_in }
-import ./totals { children_total, total_is_in_range, total_splits }
+import ./totals { children_total, total_splits }
 
 // What a category's children need together, leaving out those numbered below `from`.
 pub spec fn children_need(parents: [Int], a: [Int], b: [Int], category: Int, from: Int) -> Int {
