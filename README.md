@@ -86,7 +86,7 @@ Tallies share their tree, and each takes 16 bytes for every category in it. Maki
 - **Reconciling** on one tree succeeds exactly when some items satisfy both descriptions, with one exception. Two with no limit never conflict, but fail with `TooManyItems` if it takes more items than an Int holds to satisfy both.
 - **Items satisfy a merged tally** exactly when they satisfy both descriptions. Its own recorded items satisfy both, and no fewer would. Its ceiling is the lower of the two, and it has no limit only if neither has one.
 - **With allowances of 0,** a merged tally has the same total as each description and an allowance of 0, and a tally only refines one with the same total.
-- **The order of reconciling** two or three descriptions changes neither whether they merge nor the merged tally. Swapping two gives the same conflict, but with three, another order may name another category.
+- **The order of reconciling** two or three descriptions changes neither whether they merge nor the merged tally. Swapping two gives the same conflict, but with three, another order may name another category, or fail with `TooManyItems` first.
 - **A conflict is real, and its numbers are exact.** `needed` is the fewest items in the category that could hold what both descriptions put there. `room` is the most that the stricter of them allows, and that's fewer. No later category in the outline has that problem, so none inside this one does.
 - **Every call returns or fails,** whatever it's given, unless that's a negative depth. Nothing in the package panics, not even printing, so no sum overflows and no index is out of range.
 
@@ -103,4 +103,4 @@ The tests also compare the package with a model that tries every pairing of item
 ## What's checked at run time
 A negative depth for `coarsen_to_depth` isn't a `Depth`, so it panics where the caller passes it. For a number from outside, use `Depth.of(n)`, which is none if it's negative.
 
-To prove that your own code can't panic, put `claim never panics` on the function that uses tallies. With a `must not panic` line in your program, Stet reports this package's guards as unproved.
+To prove that your own code can't panic, put `claim never panics` on the function that uses tallies. With a `must not panic` line in your program, Stet reports this package's guards as unproved. In the same way, use `claim terminates` and not a `must terminate` line. `stet add` warns of one loop, in `at_most`, which is proved here to end.
