@@ -84,7 +84,7 @@ pub proof fn reconciling_commutes(a: Tally, b: Tally) {
 
   if a.reconcile(b) returns merged {
     shared_items_merge(b, a, Description { counts: merged.counts })
-    if b.reconcile(a) returns swapped { mutual_detail_is_equality(merged, swapped) }
+    if b.reconcile(a) returns swapped { real_items_decide_equality(merged, swapped) }
   }
 }
 
@@ -117,7 +117,7 @@ pub proof fn reconciling_rotates(a: Tally, b: Tally, c: Tally) {
             == (a.allows(real.counts) and b.allows(real.counts) and c.allows(real.counts))
         }
 
-        mutual_detail_is_equality(merged, rotated)
+        real_items_decide_equality(merged, rotated)
       }
     }
   }
@@ -129,8 +129,9 @@ proof fn shared_items_merge(a: Tally, b: Tally, truth: Description) {
   claim a.reconcile(b) returns _
 }
 
-proof fn mutual_detail_is_equality(a: Tally, b: Tally) {
-  require a.is_version_of(b), b.is_version_of(a)
+proof fn real_items_decide_equality(a: Tally, b: Tally) {
+  require a.tree == b.tree
+  require every truth: Description { a.allows(truth.counts) == b.allows(truth.counts) }
   claim a == b
 
   totals_and_ceilings_decide(a.tree.parents(), a.counts, a.allowance, b.counts, b.allowance)
