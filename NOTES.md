@@ -19,6 +19,9 @@ A tally's *allowance* is the most items that it may have missed, or no limit. It
 11. No input crashes or hangs the caller, unless it's a negative depth.
 12. No allowance is negative, and every total and every ceiling fits in an Int. A call that would break that fails.
 13. Where every allowance is 0, no item is ever taken to have been missed: results have an allowance of 0, and tallies with different totals neither merge nor refine each other.
+14. Taking items out removes exactly that many: the ceiling falls by the number, and a tally with no limit still has none. Other branches keep their counts.
+15. A number to take out is refused as too large exactly when the category couldn't have had that many.
+16. Whichever of the category's real items left, those that stayed satisfy the new tally. So it makes no item more specific than the evidence allows. It also keeps all the detail that's still certain.
 
 ## Other rules
 - A category's subcategories need not cover it. So a duck stays a duck even if mallard is the only duck in the tree.
@@ -28,5 +31,8 @@ A tally's *allowance* is the most items that it may have missed, or no limit. It
 - If several entries, or several names to keep, are at fault, the first is reported. An entry with an unknown name and a negative count is reported for its name.
 - Asking a tally with no limit for the most of an unknown category is reported for the name.
 - If several categories can't fit, a conflict names the last of them in the outline, so none of the others is inside it.
+- Items that are taken out come from the category, then from the counts of the broader ones, nearest first, and then from the allowance.
+- Those that left may have been in any subcategory, so the recorded items in each one fall by the whole number, or to 0. Items that are no longer certain to be there are kept under a broader name. So "3 mallard, 3 teal" less 2 duck is "2 duck, 1 mallard, 1 teal", and "2 duck, 1 mallard" less 1 duck is "2 duck". The ticket doesn't say which subcategories lose items, so this comes from rule 16.
+- Taking items out reports an unknown name first, even for 0 items, then a negative number, and then one that's too large.
 - Every tally counts as a more detailed version of itself.
 - A failure shows a name in quotes, with any quote, backslash or control character escaped, and cuts it off after 1,000 bytes. The failure's field has the exact name.
