@@ -343,6 +343,74 @@ pub fn Tally.add(self, other: Tally) -> Tally fails DifferentTrees | TooManyItem
   Tally.of_counts(@tree, counts, allowance)
 }
 
+// More items were `asked` for than the `most` that the category could have, with the allowance.
+pub data TooFewItems { category: Text, asked: Count, most: Count }
+
+TooFewItems is Shown {
+  fn text(self) -> LogLine {
+    "can't take {@asked} out of {quoted(@category)}, which has {@most} at most"
+  }
+}
+
+// Returns a tally of the items that stayed when this many left. The category is what those were
+// seen to be, so they may have been recorded under a narrower or a broader one, or not at all.
+pub fn Tally.without(self, category: Str, count: Int) -> Tally
+    fails UnknownCategory | NegativeCount | TooFewItems {
+  at = @tree.number(category)
+  if count < 0 { fail NegativeCount { category, count } }
+
+  var counts = @counts_in_doubt(at, count)
+  unrecorded = take_nearest_first(@tree.parents(), edit counts, at, count)
+  allowance: Allowance = match @allowance {
+    :up_to(missed) if missed < unrecorded => fail TooFewItems {
+      category,
+      asked: count,
+      most: count - unrecorded + missed,
+    }
+    :up_to(missed) => :up_to(missed - unrecorded)
+    :no_limit => :no_limit
+  }
+
+  Tally.of_counts(@tree, counts, allowance)
+}
+
+// The items that leave `outer` may all be from any one of its subcategories. So this moves that
+// many from each to its parent, or all that it has. They gather in `outer`, and none leaves yet.
+fn Tally.counts_in_doubt(self, outer: Size, leaving: Count) -> List<Count> {
+  parents = @tree.parents()
+  inside = @tree.inside(outer)
+  var counts = copy @counts
+  for category in reverse outer + 1..parents.size {
+    if inside[category] {
+      moved = min(@totals[category], leaving)
+      counts[category] -= moved
+      counts[parents[category]] += moved
+    }
+  }
+
+  counts
+}
+
+// Takes items off a category's own count, and then off those of the categories that contain it.
+// Returns how many of the `wanted` items they didn't have.
+fn take_nearest_first(
+  parents: [Size],
+  edit counts: List<Count>,
+  from: Size,
+  wanted: Count,
+) -> Count {
+  var at = from, owed = wanted
+  loop {
+    decreases at
+
+    taken = min(counts[at], owed)
+    counts[at] -= taken
+    owed -= taken
+    if at == 0 { return owed }
+    at = parents[at]
+  }
+}
+
 // Keeps only these categories and the root. Each item moves to the nearest one that contains it.
 pub fn Tally.coarsen(self, categories: [Text]) -> Tally fails UnknownCategory {
   claim succeeds == categories.all(category => @tree.has(category))

@@ -385,6 +385,73 @@ test "a merge that's too large to count is a conflict if either description has 
   })
 }
 
+fn flock() -> Tally { up_to(2, [("duck", 20), ("mallard", 30), ("gull", 43)]) }
+
+test "items leave the category that they were recorded under, and the original is unchanged" {
+  before = flock()
+  expect "{before.without("mallard", 4)}" == "20 duck, 26 mallard, 43 gull, and up to 2 more"
+  expect before == flock()
+  expect "{tally([("duck", 5), ("gull", 3)]).without("duck", 2)}" == "3 duck, 3 gull"
+}
+
+test "taking out 0 gives an equal tally" {
+  name = each("bird", "duck", "mallard", "teal", "gull")
+  expect flock().without(name, 0) == flock() and tally([]).without(name, 0) == tally([])
+}
+
+test "what a category lacks comes off the broader ones, nearest first" {
+  expect "{tally([("duck", 5), ("gull", 3)]).without("mallard", 2)}" == "3 duck, 3 gull"
+
+  seen = tally([("bird", 3), ("duck", 2), ("mallard", 1), ("gull", 4)])
+  expect "{seen.without("mallard", 2)}" == "3 bird, 1 duck, 4 gull"
+  expect "{seen.without("mallard", 4)}" == "2 bird, 4 gull"
+  expect "{seen.without("duck", 3)}" == "3 bird, 4 gull"
+  expect "{seen.without("teal", 4)}" == "1 bird, 1 mallard, 4 gull"
+}
+
+test "what wasn't recorded comes off the allowance" {
+  expect "{flock().without("gull", 44)}" == "20 duck, 30 mallard, and up to 1 more"
+  expect "{flock().without("gull", 45)}" == "20 duck, 30 mallard"
+  expect flock().without("bird", 95) == tally([])
+}
+
+test "the items that left may have been in any subcategory" {
+  expect "{tally([("duck", 2), ("mallard", 1)]).without("duck", 1)}" == "2 duck"
+  expect "{tally([("mallard", 3), ("teal", 3)]).without("duck", 2)}" == "2 duck, 1 mallard, 1 teal"
+  expect "{flock().without("duck", 4)}" == "20 duck, 26 mallard, 43 gull, and up to 2 more"
+  expect "{flock().without("bird", 35)}" == "35 bird, 15 duck, 8 gull, and up to 2 more"
+}
+
+fn expect_too_few(seen: Tally, category: Str, asked: Count, most: Count) {
+  expect seen.without(category, asked) fails TooFewItems(found)
+    and found == TooFewItems { category, asked, most }
+}
+
+test "more items than a category could have aren't taken out" {
+  expect_too_few(flock(), "gull", asked: 46, most: 45)
+  expect_too_few(flock(), "teal", asked: most_items, most: 22)
+  expect_too_few(tally([("duck", 5)]), "gull", asked: 1, most: 0)
+}
+
+test "a tally with no limit always has enough, and still has no limit" {
+  seen = perhaps_more([("duck", 2), ("gull", 1)])
+  expect "{seen.without("gull", 9223372036854775807)}" == "2 duck, and perhaps more"
+}
+
+test "items are taken out of the largest tallies without overflow" {
+  half = most_items / 2
+  ducks = tally([("mallard", half), ("teal", half + 1)])
+  expect ducks.without("duck", half) == tally([("duck", half), ("teal", 1)])
+  expect ducks.without("bird", most_items) == tally([])
+  expect up_to(most_items - 1, [("duck", 1)]).without("teal", most_items) == tally([])
+}
+
+test "an unknown name or a negative number isn't taken out, and the name is reported first" {
+  expect flock().without("duck", -1) fails NegativeCount { category: "duck", count: -1 }
+  expect perhaps_more([]).without("duck", Int.min_value()) fails NegativeCount { .. }
+  expect flock().without("swan", each(1, 0, -1)) fails UnknownCategory { name: "swan" }
+}
+
 test "a failure says what's wrong, and with which category" {
   expect "{NegativeCount { category: "duck", count: -1 }}"
     == "the count for \"duck\" is -1, which is negative"
@@ -392,6 +459,8 @@ test "a failure says what's wrong, and with which category" {
   expect "{TooManyItems {}}" == "a tally can't hold more than 9223372036854775807 items"
   expect "{NegativeAllowance { allowance: -1 }}" == "the allowance is -1, which is negative"
   expect "{NoLimit {}}" == "the tally may have missed any number of items, so there is no most"
+  expect "{TooFewItems { category: "gull", asked: 46, most: 45 }}"
+    == "can't take 46 out of \"gull\", which has 45 at most"
   expect "{DifferentTrees {}}" == "the tallies have different category trees"
   expect "{TreeError.root_has_parent("bird")}" == "\"bird\" is the root, so it can't have a parent"
   expect "{TreeError.two_parents("teal")}" == "\"teal\" has two different parents"
@@ -428,6 +497,7 @@ test "any failure is one line, in a log too, with its name in quotes" (name: Tex
   expect_sentence(UnknownCategory { name }, names: 1)
   expect_sentence(NegativeCount { category: name, count: -count - 1 }, names: 1)
   expect_sentence(Conflict { category: name, needed: i128(count) + 1, room: count }, names: 1)
+  expect_sentence(TooFewItems { category: name, asked: most_items, most: count }, names: 1)
   expect_sentence(TooManyItems {}, names: 0)
   expect_sentence(NegativeAllowance { allowance: -count - 1 }, names: 0)
   expect_sentence(NoLimit {}, names: 0)

@@ -308,6 +308,16 @@ internal fn Tree.depths(self) -> List<Int> {
   depths
 }
 
+// Whether each category is this one, or a subcategory of it at any depth.
+internal fn Tree.inside(self, outer: Size) -> List<Bool> {
+  var inside: List<Bool> = [outer == 0]
+  for category in 1..@size() {
+    inside.push(category == outer or inside[@parents()[category]])
+  }
+
+  inside
+}
+
 // The same as `==`, but much faster, since it leaves out the index of names.
 internal fn Tree.matches(self, other: Tree) -> Bool {
   claim result == (self == other)
