@@ -1,6 +1,6 @@
 // Runs every operation on trees of a million categories, which are as wide, as deep and as bushy as
 // they can be. Recursion would overflow the stack here, and quadratic work wouldn't finish.
-import tallies { Conflict, Tally, Tree }
+import tallies { Conflict, Tally, TooFewItems, Tree }
 
 const size = 1_000_000
 
@@ -44,6 +44,7 @@ fn run(shape: Str, parent_of: fn(Int) -> Int) {
   )
 
   run_with_allowances(detailed, broad)
+  take_out(detailed, broad)
 }
 
 // The allowances are as large as they can be, so work for each missed item wouldn't finish.
@@ -58,6 +59,27 @@ fn run_with_allowances(detailed: Tally, broad: Tally) {
   check(merged == detailed.add(broad).with_allowance(:up_to(spare)), "reconcile, with an allowance")
   check(merged.refines(open) and not open.refines(merged), "refines, with an allowance")
   check(open.reconcile(open) == open, "reconcile, with no limit")
+}
+
+// Taking items out of the root visits every category, and so does the deep tree's leaf.
+fn take_out(detailed: Tally, broad: Tally) {
+  (leaf, total) = ("{size - 1}", detailed.total())
+  fewer = detailed.without("0", 1)
+  check(fewer.total() == total - 1 and fewer.at_least(leaf) == 0, "taking one out of the root")
+  check(broad.without(leaf, total).total() == 0, "taking all out of a leaf")
+
+  full = detailed.with_allowance(:up_to(Int.max_value() - total))
+  check(full.without("0", Int.max_value()).at_most("0") == 0, "taking out the largest number")
+
+  open = detailed.with_allowance(:no_limit).without(leaf, Int.max_value())
+  check(open.total() == total - detailed.at_most(leaf), "taking out, with no limit")
+
+  _ = full.without(leaf, full.at_most(leaf) - 1).without(leaf, 2) catch TooFewItems(refusal) {
+    check(refusal.asked == 2 and refusal.most == 1, "taking out too many")
+    return
+  }
+
+  panic("too many items were taken out")
 }
 
 // The links form one ring, which never leads to the root.

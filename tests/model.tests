@@ -1,6 +1,6 @@
 // Compares the package with a slow model, which handles one item at a time. The model names each
 // category by its path, such as "/b/a/", and describes some items by a list with one path for each.
-import tallies { Allowance, Conflict, NoLimit, Tally, Tree }
+import tallies { Allowance, Conflict, NoLimit, Tally, TooFewItems, Tree }
 
 type Pick = Int where 0 <= it < 60
 type Picks = List<Pick> where it.size <= 5
@@ -328,4 +328,71 @@ test "three reports merge alike in any order" (shape: Picks, picks: [ReportPicks
   merged = merge_three(all[0], all[1], all[2])
   expect merge_three(all[1], all[2], all[0]) == merged
   expect merge_three(all[0], all[2], all[1]) == merged
+}
+
+// Every way that the items could be once this many of those in the category have left.
+fn after_leaving(real: [Text], category: Str, leaving: Int) -> List<List<Text>> {
+  [item, ..] = real else return if leaving == 0 { [[]] } else { [] }
+  var found = after_leaving(real[1..], category, leaving).map(rest => rest + [item])
+  if leaving > 0 and is_in(item, category) {
+    found.append(after_leaving(real[1..], category, leaving - 1))
+  }
+
+  found
+}
+
+// The recorded items that aren't in the category, once the broader ones have made up what it lacks.
+fn kept_outside(items: [Text], category: Str, leaving: Int) -> List<Text> {
+  lacking = max(leaving - count_in(items, category), 0)
+  outside = items.filter(item => not is_in(item, category))
+  broader = outside.filter(item => is_in(category, item)).sorted_by(item => item.size)
+  others = outside.filter(item => not is_in(category, item))
+  (others + broader[..max(broader.size - lacking, 0)]).sorted()
+}
+
+// `possible` has the items that satisfy the report, up to its ceiling, or else up to `leaving` more
+// than it recorded.
+fn World.check_leaving(self, report: Report, possible: [List<Text>], category: Str, leaving: Int) {
+  stayed = possible.flat_map(real => after_leaving(real, category, leaving))
+  rest = @tally_of(report).without(category, leaving) catch TooFewItems(refusal) {
+    expect stayed.is_empty()
+    expect refusal.category == category and refusal.asked == leaving
+    expect refusal.most == possible.map(real => count_in(real, category)).max()
+    return
+  }
+
+  after = report_of(rest)
+  expect stayed.all(real => after.allows(real))
+  for path in @paths {
+    expect rest.at_least(path) == stayed.map(real => count_in(real, path)).min()
+  }
+
+  expect after.room("/") == report.room("/").map(ceiling => ceiling - leaving)
+  expect after.items.filter(item => not is_in(item, category))
+    == kept_outside(report.items, category, leaving)
+}
+
+test "taking items out keeps just what's certain of those that stayed, on every tree of four" {
+  world = World([0, each(0..2), each(0..3)])
+  truths = world.truths(5)
+  for report in world.small_reports() {
+    possible = truths.filter(real => report.allows(real))
+    for category in world.paths {
+      for leaving in 0..=3 { world.check_leaving(report, possible, category, leaving) }
+    }
+  }
+}
+
+test "taking items out is right for larger reports" (
+  shape: Picks,
+  picks: Picks,
+  allowance: Pick,
+  category: Pick,
+) {
+  world = World(shape)
+  report = Report { items: world.items(picks), allowance: allowances[allowance % allowances.size] }
+  possible = world.truths(picks.size + 2).filter(real => report.allows(real))
+  for leaving in 0..=(if report.allowance is :no_limit { 2 } else { picks.size + 3 }) {
+    world.check_leaving(report, possible, world.paths[category % world.paths.size], leaving)
+  }
 }
