@@ -12,9 +12,10 @@ pub proof fn calls_take_any_input(
   links: [(Text, Text)],
   entries: [(Text, Int)],
   allowance: Allowance,
+  count: Int,
   depth: Int,
 ) {
-  require 0 <= depth <= Int.max_value()
+  require Int.min_value() <= count <= Int.max_value(), 0 <= depth <= Int.max_value()
   claim Tree.new(name, links) returns _ or Tree.new(name, links) fails _
   claim tree.categories() returns _ and tree.has(name) returns _
   claim tree.parent(name) returns _ or tree.parent(name) fails _
@@ -25,6 +26,7 @@ pub proof fn calls_take_any_input(
   claim a.at_least(name) returns _ or a.at_least(name) fails _
   claim a.at_most(name) returns _ or a.at_most(name) fails _
   claim a.add(b) returns _ or a.add(b) fails _
+  claim a.without(name, count) returns _ or a.without(name, count) fails _
   claim a.coarsen(names) returns _ or a.coarsen(names) fails _
   claim a.coarsen_to_depth(depth) returns _
   claim a.refines(b) returns _ or a.refines(b) fails _

@@ -9,21 +9,25 @@ must not panic
 must terminate
 
 import ./meaning {
-  Description, allows_at_most, covers, depth_of, has_at_least, is_detail_of, may_miss,
-  need_at_least, recorded_as, satisfies, total_in,
+  Description, allows_at_most, covers, depth_of, has_at_least, is_detail_of, is_inside, is_tree,
+  may_miss, need_at_least, recorded_as, satisfies, total_in,
+}
+import ./proofs/leaving {
+  above_grows, count_is_in_total, earlier_counts_fix_above, has_given, taking_from, moving_up,
+  total_after, count_after,
 }
 import ./proofs/merging {
   children_need, covering_meets_need, merge_covers_both, merge_has_what_is_needed, need_can_be_met,
   need_in, need_is_a_minimum, need_is_in_range, own_need,
 }
-import ./proofs/pairing { totals_decide }
+import ./proofs/pairing { containers_nest, totals_decide }
 import ./proofs/room {
   count_above, detail_stays_in_room, room_can_be_filled, room_in, room_is_a_limit, room_is_in_range,
   total_is_the_fewest, totals_and_ceilings_decide,
 }
 import ./proofs/totals {
-  children_fit, children_total, only_its_total_falls, root_total_is_sum, total_is_in_range,
-  total_splits, totals_add_up, totals_fix_counts,
+  children_fit, children_total, one_count_changes, only_its_total_falls, root_total_is_sum,
+  total_is_in_range, total_splits, totals_add_up, totals_fix_counts,
 }
 import ./tree as trees { quoted }
 
@@ -356,11 +360,76 @@ TooFewItems is Shown {
 // seen to be, so they may have been recorded under a narrower or a broader one, or not at all.
 pub fn Tally.without(self, category: Str, count: Int) -> Tally
     fails UnknownCategory | NegativeCount | TooFewItems {
+  claim (fails UnknownCategory) == not @tree.has(category)
+  claim if fails UnknownCategory(unknown) { unknown.name == category }
+  claim (fails NegativeCount) == (@tree.has(category) and count < 0)
+  claim if fails NegativeCount(negative) {
+    negative.category == category and negative.count == count
+  }
+
+  // A number is too large exactly when no items that satisfy the tally have that many there.
+  claim (fails TooFewItems)
+    == (@tree.has(category) and @has_at_most(@tree.number(category), count - 1))
+  claim if fails TooFewItems(refusal) {
+    refusal.category == category
+      and refusal.asked == count
+      and @has_at_most(@tree.number(category), refusal.most)
+      and not @has_at_most(@tree.number(category), refusal.most - 1)
+  }
+
+  // The ceiling falls by the number.
+  claim if succeeds {
+    identical(result.tree, @tree)
+      and result.has_limit() == @has_limit()
+      and result.ceiling() == @ceiling().map(most => most - count)
+  }
+
+  claim if succeeds {
+    every each, total in result.totals {
+      total == total_after(@tree.parents(), @counts, @tree.number(category), count, each)
+    }
+  }
+
+  // A broader category only gives up what the nearer ones lack, and other branches give up nothing.
+  claim if succeeds {
+    every each, kept in result.counts {
+      if not is_inside(@tree.parents(), each, @tree.number(category)) {
+        kept == count_after(@tree.parents(), @counts, @tree.number(category), count, each)
+      }
+    }
+  }
+
   at = @tree.number(category)
+  proof room_is_in_range(@tree.parents(), @counts, at)
+  proof total_is_in_range(@tree.parents(), @counts, at)
+  proof room_is_a_limit(@tree.parents(), @counts, @allowance, at, count - 1)
+  proof room_can_be_filled(@tree.parents(), @counts, @allowance, at, count - 1)
+  spec limit = room_in(@tree.parents(), @counts, at)
+    + if @allowance is :up_to(missed) { missed } else { 0 }
+  proof room_is_a_limit(@tree.parents(), @counts, @allowance, at, limit)
+  proof room_can_be_filled(@tree.parents(), @counts, @allowance, at, limit - 1)
   if count < 0 { fail NegativeCount { category, count } }
 
   var counts = @counts_in_doubt(at, count)
+  spec gathered = counts
+  proof count_is_in_total(@tree.parents(), gathered, at)
+  prove every each in 0..at + 1 {
+    count_above(@tree.parents(), gathered, each) == count_above(@tree.parents(), @counts, each)
+  } by {
+    earlier_counts_fix_above(@tree.parents(), gathered, @counts, each)
+  }
+
   unrecorded = take_nearest_first(@tree.parents(), edit counts, at, count)
+  prove unrecorded == max(count - room_in(@tree.parents(), @counts, at), 0)
+  prove every each in 0..counts.size {
+    total_in(@tree.parents(), counts, each)
+        == total_after(@tree.parents(), @counts, at, count, each)
+      and (is_inside(@tree.parents(), each, at)
+        or counts[each] == count_after(@tree.parents(), @counts, at, count, each))
+  } by {
+    above_grows(@tree.parents(), @counts, at, each)
+  }
+
   allowance: Allowance = match @allowance {
     :up_to(missed) if missed < unrecorded => fail TooFewItems {
       category,
@@ -377,17 +446,54 @@ pub fn Tally.without(self, category: Str, count: Int) -> Tally
 // The items that leave `outer` may all be from any one of its subcategories. So this moves that
 // many from each to its parent, or all that it has. They gather in `outer`, and none leaves yet.
 fn Tally.counts_in_doubt(self, outer: Size, leaving: Count) -> List<Count> {
+  proved require outer < @tree.size()
+  claim result.size == @tree.size() and result.sum() == @total()
+  claim result[outer] >= min(@totals[outer], leaving)
+  claim every at in 0..@tree.size() {
+    is_inside(@tree.parents(), at, outer) or result[at] == @counts[at]
+  }
+
+  claim every at in 0..@tree.size() {
+    total_in(@tree.parents(), result, at)
+      == @totals[at]
+        - if at > outer and is_inside(@tree.parents(), at, outer) {
+          min(@totals[at], leaving)
+        } else {
+          0
+        }
+  }
+
   parents = @tree.parents()
   inside = @tree.inside(outer)
   var counts = copy @counts
   for category in reverse outer + 1..parents.size {
+    invariant counts.size == parents.size and counts.sum() == @total()
+    invariant every at in 0..parents.size { inside[at] or counts[at] == @counts[at] }
+    invariant every at in 0..parents.size {
+      total_in(parents, counts, at)
+        == @totals[at] - if at >= category and inside[at] { min(@totals[at], leaving) } else { 0 }
+    }
+
+    // Once its subcategories are done, a category's own count has all that must move on.
+    invariant every at in 0..category {
+      if inside[at] {
+        counts[at] >= min(@counts[at] + children_total(parents, @counts, at, category), leaving)
+      }
+    }
+
     if inside[category] {
+      spec before = counts
+      proof total_splits(parents, @counts, category, category + 1)
+      proof total_is_in_range(parents, @counts, category)
+      proof children_fit(parents, @counts, category)
       moved = min(@totals[category], leaving)
       counts[category] -= moved
       counts[parents[category]] += moved
+      proof moving_up(parents, before, counts, category, moved)
     }
   }
 
+  proof total_splits(parents, @counts, outer, outer + 1)
   counts
 }
 
@@ -399,13 +505,44 @@ fn take_nearest_first(
   from: Size,
   wanted: Count,
 ) -> Count {
+  proved require is_tree(parents) and counts.size == parents.size and from < parents.size
+
+  spec before = old counts
+  spec on_hand = before[from] + count_above(parents, before, from)
+
+  claim result == max(wanted - on_hand, 0)
+  claim counts.size == parents.size and counts.sum() == before.sum() - (wanted - result)
+  claim every each in 0..parents.size {
+    if is_inside(parents, from, each) {
+      has_given(parents, before, counts, each, wanted, on_hand)
+    } else {
+      counts[each] == before[each]
+        and total_in(parents, counts, each) == total_in(parents, before, each)
+    }
+  }
+
   var at = from, owed = wanted
   loop {
     decreases at
+    invariant at < parents.size and is_inside(parents, from, at) and 0 <= owed <= wanted
+    invariant owed == max(wanted - (on_hand - before[at] - count_above(parents, before, at)), 0)
+    invariant counts.size == parents.size and counts.sum() == before.sum() - (wanted - owed)
+    invariant every each in 0..parents.size {
+      if each > at and is_inside(parents, from, each) {
+        has_given(parents, before, counts, each, wanted, on_hand)
+      } else {
+        counts[each] == before[each]
+          and total_in(parents, counts, each)
+            == total_in(parents, before, each)
+              - if is_inside(parents, from, each) { wanted - owed } else { 0 }
+      }
+    }
 
+    spec earlier = counts
     taken = min(counts[at], owed)
     counts[at] -= taken
     owed -= taken
+    proof taking_from(parents, earlier, counts, from, at)
     if at == 0 { return owed }
     at = parents[at]
   }
@@ -490,6 +627,11 @@ fn Tally.keeping(self, is_kept: [Bool]) -> Tally {
 // Whether these real items satisfy the tally.
 spec fn Tally.allows(self, real: [Int]) -> Bool {
   satisfies(@tree.parents(), real, @counts, @allowance)
+}
+
+// Whether no items that satisfy the tally have more than `limit` in the category with this number.
+spec fn Tally.has_at_most(self, category: Int, limit: Int) -> Bool {
+  allows_at_most(@tree.parents(), @counts, @allowance, category, limit)
 }
 
 // Whether all items that satisfy this tally also satisfy `broad`.

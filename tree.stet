@@ -1,6 +1,8 @@
 // A tree of named categories, which the rest of the package refers to by number.
 
-import ./meaning { Chain, depth_of, goes_before, has_link, is_in_cycle, is_outline, is_tree }
+import ./meaning {
+  Chain, depth_of, goes_before, has_link, is_in_cycle, is_inside, is_outline, is_tree,
+}
 import ./proofs/outline { outlines_agree }
 
 // Category 0 is the root, and every other category comes after its parent. So a forward loop meets
@@ -310,8 +312,14 @@ internal fn Tree.depths(self) -> List<Int> {
 
 // Whether each category is this one, or a subcategory of it at any depth.
 internal fn Tree.inside(self, outer: Size) -> List<Bool> {
+  claim result.size == @size()
+  claim every at, is_in in result { is_in == is_inside(@parents(), at, outer) }
+
   var inside: List<Bool> = [outer == 0]
   for category in 1..@size() {
+    invariant inside.size == category
+    invariant every at, is_in in inside { is_in == is_inside(@parents(), at, outer) }
+
     inside.push(category == outer or inside[@parents()[category]])
   }
 

@@ -122,7 +122,7 @@ proof fn last_used_decides(parents: [Int], counts: [Int], category: Int) {
 }
 
 // The categories that contain `inner` form a chain.
-proof fn containers_nest(parents: [Int], inner: Int, outer: Int, other: Int) {
+pub proof fn containers_nest(parents: [Int], inner: Int, outer: Int, other: Int) {
   require is_inside(parents, inner, outer)
   decreases inner
   claim if other <= outer {
