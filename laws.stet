@@ -64,6 +64,55 @@ pub proof fn real_items_satisfy_the_sum(
   }
 }
 
+// Whichever of a category's real items leave, they can be taken out, and the rest satisfy the
+// result.
+pub proof fn items_that_stay_satisfy_the_rest(
+  tally: Tally,
+  name: Str,
+  count: Int,
+  real: [Int],
+  stayed: [Int],
+) {
+  require tally.tree.has(name), tally.allows(real), count <= Int.max_value()
+  require stay_behind(tally.tree.parents(), real, tally.tree.number(name), count, stayed)
+  claim tally.without(name, count) returns rest and rest.allows(stayed)
+
+  (parents, from) = (tally.tree.parents(), tally.tree.number(name))
+  totals_decide(parents, real, tally.counts, tally.allowance)
+  enough_stay(parents, tally.counts, real, from, count, stayed, from)
+  prove not tally.has_at_most(from, count - 1) by {
+    could_be(parents, tally.counts, tally.allowance, Description { counts: real }, from)
+  }
+
+  if tally.without(name, count) returns rest {
+    prove every at in 0..parents.size {
+      total_in(parents, stayed, at) >= total_in(parents, rest.counts, at)
+    } by {
+      enough_stay(parents, tally.counts, real, from, count, stayed, at)
+    }
+
+    totals_decide(parents, stayed, rest.counts, rest.allowance)
+  }
+}
+
+pub proof fn taking_out_0_changes_nothing(tally: Tally, name: Str) {
+  require tally.tree.has(name)
+  claim tally.without(name, 0) returns rest and rest == tally
+
+  (parents, from) = (tally.tree.parents(), tally.tree.number(name))
+  totals_decide(parents, tally.counts, tally.counts, tally.allowance)
+  items_that_stay_satisfy_the_rest(tally, name, 0, tally.counts, tally.counts)
+  if tally.without(name, 0) returns rest {
+    prove every at in 0..parents.size {
+      total_in(parents, rest.counts, at) == total_in(parents, tally.counts, at)
+    } by {
+      above_grows(parents, tally.counts, from, at)
+    }
+
+    totals_fix_counts(parents, rest.counts, tally.counts)
+  }
+}
+
 // With allowances of 0, no item is ever taken to have been missed.
 pub proof fn exact_tallies_miss_nothing(a: Tally, b: Tally) {
   require a.allowance == :up_to(0), b.allowance == :up_to(0), a.tree == b.tree

@@ -115,6 +115,19 @@ pub spec fn satisfies(parents: [Int], real: [Int], recorded: [Int], allowance: A
     and may_miss(allowance, real.sum() - recorded.sum())
 }
 
+// Whether `stayed` has the real items, less exactly `leaving` of those that are in the category.
+pub spec fn stay_behind(
+  parents: [Int],
+  real: [Int],
+  category: Int,
+  leaving: Int,
+  stayed: [Int],
+) -> Bool {
+  stayed.size == real.size and stayed.sum() == real.sum() - leaving and every at, count in stayed {
+    if is_inside(parents, at, category) { 0 <= count <= real[at] } else { count == real[at] }
+  }
+}
+
 // Whether every category has at least as many items by `more` as by `fewer`.
 pub spec fn covers(parents: [Int], more: [Int], fewer: [Int]) -> Bool {
   every at in 0..parents.size { total_in(parents, more, at) >= total_in(parents, fewer, at) }

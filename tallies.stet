@@ -10,11 +10,11 @@ must terminate
 
 import ./meaning {
   Description, allows_at_most, covers, depth_of, has_at_least, is_detail_of, is_inside, is_tree,
-  may_miss, need_at_least, recorded_as, satisfies, total_in,
+  may_miss, need_at_least, recorded_as, satisfies, stay_behind, total_in,
 }
 import ./proofs/leaving {
-  above_grows, count_is_in_total, earlier_counts_fix_above, has_given, taking_from, moving_up,
-  total_after, count_after,
+  above_grows, count_is_in_total, earlier_counts_fix_above, enough_stay, has_given, taking_from,
+  moving_up, total_after, count_after,
 }
 import ./proofs/merging {
   children_need, covering_meets_need, merge_covers_both, merge_has_what_is_needed, need_can_be_met,
@@ -22,8 +22,8 @@ import ./proofs/merging {
 }
 import ./proofs/pairing { containers_nest, totals_decide }
 import ./proofs/room {
-  count_above, detail_stays_in_room, room_can_be_filled, room_in, room_is_a_limit, room_is_in_range,
-  total_is_the_fewest, totals_and_ceilings_decide,
+  could_be, count_above, detail_stays_in_room, room_can_be_filled, room_in, room_is_a_limit,
+  room_is_in_range, total_is_the_fewest, totals_and_ceilings_decide,
 }
 import ./proofs/totals {
   children_fit, children_total, one_count_changes, only_its_total_falls, root_total_is_sum,

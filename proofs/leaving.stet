@@ -1,7 +1,7 @@
 // Lemmas on what's left when some of a category's items leave.
-import ../meaning { are_counts, covers, is_inside, is_tree, total_in }
+import ../meaning { are_counts, covers, is_inside, is_tree, stay_behind, total_in }
 import ./pairing { containers_nest }
-import ./room { count_above, room_in }
+import ./room { count_above, other_branches_cover, room_in }
 import ./totals { one_count_changes, total_is_in_range, total_splits }
 
 // The recorded items that a category still has once `leaving` items have left `from`.
@@ -132,4 +132,62 @@ pub proof fn above_grows(parents: [Int], counts: [Int], inner: Int, outer: Int) 
   }
 
   if 0 < inner < parents.size { above_grows(parents, counts, parents[inner], outer) }
+}
+
+// The items that leave are lost to each category that contains `from`, and to no other branch.
+proof fn leaving_lowers_totals(
+  parents: [Int],
+  real: [Int],
+  from: Int,
+  leaving: Int,
+  stayed: [Int],
+  category: Int,
+) {
+  require stay_behind(parents, real, from, leaving, stayed)
+  decreases real.size
+
+  spec lost = total_in(parents, real, category) - total_in(parents, stayed, category)
+
+  claim 0 <= lost <= leaving
+  claim if is_inside(parents, from, category) { lost == leaving }
+  claim is_inside(parents, from, category) or is_inside(parents, category, from) or lost == 0
+
+  if real.size > 0 {
+    last = real.size - 1
+    leaving_lowers_totals(
+      parents,
+      real[..last],
+      from,
+      leaving - (real[last] - stayed[last]),
+      stayed[..last],
+      category,
+    )
+    if is_inside(parents, last, from) { containers_nest(parents, last, from, category) }
+    if is_inside(parents, last, category) { containers_nest(parents, last, category, from) }
+  }
+}
+
+pub proof fn enough_stay(
+  parents: [Int],
+  counts: [Int],
+  real: [Int],
+  from: Int,
+  leaving: Int,
+  stayed: [Int],
+  category: Int,
+) {
+  require is_tree(parents),
+    are_counts(parents, counts),
+    are_counts(parents, real),
+    covers(parents, real, counts)
+  require 0 <= from < parents.size, 0 <= category < parents.size
+  require stay_behind(parents, real, from, leaving, stayed)
+  claim 0 <= leaving <= total_in(parents, real, from)
+  claim total_in(parents, stayed, category) >= total_after(parents, counts, from, leaving, category)
+
+  leaving_lowers_totals(parents, real, from, leaving, stayed, from)
+  leaving_lowers_totals(parents, real, from, leaving, stayed, category)
+  total_is_in_range(parents, stayed, from)
+  total_is_in_range(parents, stayed, category)
+  other_branches_cover(parents, real, counts, from, category)
 }

@@ -1,7 +1,7 @@
 // Lemmas on the fewest and the most items that a description lets a category have.
 import ../meaning {
-  Description, allows_at_most, are_counts, covers, has_at_least, is_detail_of, is_tree, may_miss,
-  satisfies, total_in,
+  Description, allows_at_most, are_counts, covers, has_at_least, is_detail_of, is_inside, is_tree,
+  may_miss, satisfies, total_in,
 }
 import ../tallies { Allowance }
 import ./pairing { totals_decide }
@@ -103,7 +103,7 @@ pub proof fn room_can_be_filled(
 }
 
 // One way that the items could be rules out any limit that it breaks.
-proof fn could_be(
+pub proof fn could_be(
   parents: [Int],
   counts: [Int],
   allowance: Allowance,
@@ -253,6 +253,30 @@ pub proof fn detail_stays_in_room(parents: [Int], detailed: [Int], broad: [Int],
     total_splits(parents, detailed, parents[category], 1)
     total_splits(parents, broad, parents[category], 1)
     siblings_cover(parents, detailed, broad, category, 1)
+  }
+}
+
+// More detail takes nothing from the branches that are inside `outer` but apart from `inner`.
+pub proof fn other_branches_cover(
+  parents: [Int],
+  detailed: [Int],
+  broad: [Int],
+  inner: Int,
+  outer: Int,
+) {
+  require is_tree(parents), are_counts(parents, detailed), are_counts(parents, broad)
+  require covers(parents, detailed, broad), 0 <= inner < parents.size
+  decreases inner
+  claim if is_inside(parents, inner, outer) {
+    total_in(parents, detailed, outer) - total_in(parents, detailed, inner)
+      >= room_in(parents, broad, outer) - room_in(parents, broad, inner)
+  }
+
+  if inner > 0 {
+    other_branches_cover(parents, detailed, broad, parents[inner], outer)
+    total_splits(parents, detailed, parents[inner], 1)
+    total_splits(parents, broad, parents[inner], 1)
+    siblings_cover(parents, detailed, broad, inner, 1)
   }
 }
 
