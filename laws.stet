@@ -95,6 +95,34 @@ pub proof fn items_that_stay_satisfy_the_rest(
   }
 }
 
+// No detail is lost that's still certain: in any category, what's recorded could be all that
+// stayed.
+pub proof fn the_rest_keeps_what_is_certain(tally: Tally, name: Str, count: Int, at: Int) {
+  require 0 <= at < tally.tree.size(), Int.min_value() <= count <= Int.max_value()
+  claim if tally.without(name, count) returns rest {
+    could_keep(
+      tally.tree.parents(),
+      tally.counts,
+      tally.allowance,
+      tally.tree.number(name),
+      count,
+      at,
+      rest.totals[at],
+    )
+  }
+
+  if tally.without(name, count) returns rest {
+    (parents, from) = (tally.tree.parents(), tally.tree.number(name))
+    if count <= tally.totals[from] {
+      recorded_items_could_leave(parents, tally.counts, tally.allowance, from, count, at)
+    } else {
+      broader_items_could_leave(
+        parents, tally.counts, tally.allowance, from, count, rest.counts, at,
+      )
+    }
+  }
+}
+
 pub proof fn taking_out_0_changes_nothing(tally: Tally, name: Str) {
   require tally.tree.has(name)
   claim tally.without(name, 0) returns rest and rest == tally

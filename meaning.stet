@@ -135,6 +135,26 @@ pub spec fn covers(parents: [Int], more: [Int], fewer: [Int]) -> Bool {
 
 pub spec data Description { counts: List<Int> }
 
+pub spec data Departure { real: List<Int>, stayed: List<Int> }
+
+// Whether items that satisfy the tally could have exactly `kept` in `category`, once `leaving` of
+// those in `from` have left.
+pub spec fn could_keep(
+  parents: [Int],
+  counts: [Int],
+  allowance: Allowance,
+  from: Int,
+  leaving: Int,
+  category: Int,
+  kept: Int,
+) -> Bool {
+  any departure: Departure {
+    satisfies(parents, departure.real, counts, allowance)
+      and stay_behind(parents, departure.real, from, leaving, departure.stayed)
+      and total_in(parents, departure.stayed, category) == kept
+  }
+}
+
 // Whether all items that satisfy the first description satisfy the second.
 pub spec fn is_detail_of(
   parents: [Int],

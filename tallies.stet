@@ -9,12 +9,13 @@ must not panic
 must terminate
 
 import ./meaning {
-  Description, allows_at_most, covers, depth_of, has_at_least, is_detail_of, is_inside, is_tree,
-  may_miss, need_at_least, recorded_as, satisfies, stay_behind, total_in,
+  Description, allows_at_most, could_keep, covers, depth_of, has_at_least, is_detail_of, is_inside,
+  is_tree, may_miss, need_at_least, recorded_as, satisfies, stay_behind, total_in,
 }
 import ./proofs/leaving {
-  above_grows, count_is_in_total, earlier_counts_fix_above, enough_stay, has_given, taking_from,
-  moving_up, total_after, count_after,
+  above_grows, broader_items_could_leave, recorded_items_could_leave, count_is_in_total,
+  earlier_counts_fix_above, enough_stay, has_given, taking_from, moving_up, total_after,
+  count_after,
 }
 import ./proofs/merging {
   children_need, covering_meets_need, merge_covers_both, merge_has_what_is_needed, need_can_be_met,

@@ -1,6 +1,9 @@
 // Lemmas on what's left when some of a category's items leave.
-import ../meaning { are_counts, covers, is_inside, is_tree, stay_behind, total_in }
-import ./pairing { containers_nest }
+import ../meaning {
+  Departure, are_counts, could_keep, covers, is_inside, is_tree, may_miss, stay_behind, total_in,
+}
+import ../tallies { Allowance }
+import ./pairing { containers_nest, totals_decide }
 import ./room { count_above, other_branches_cover, room_in }
 import ./totals { one_count_changes, total_is_in_range, total_splits }
 
@@ -190,4 +193,190 @@ pub proof fn enough_stay(
   total_is_in_range(parents, stayed, from)
   total_is_in_range(parents, stayed, category)
   other_branches_cover(parents, real, counts, from, category)
+}
+
+// One way to take this many items out of a category, if it has them.
+spec fn thinned(parents: [Int], counts: [Int], category: Int, leaving: Int) -> List<Int> {
+  decreases counts.size
+  claim result.size == counts.size
+
+  if counts.size == 0 { return [] }
+  last = counts.size - 1
+  taken = if is_inside(parents, last, category) { min(counts[last], leaving) } else { 0 }
+  thinned(parents, counts[..last], category, leaving - taken) + [counts[last] - taken]
+}
+
+proof fn thinning_takes_them(parents: [Int], counts: [Int], category: Int, leaving: Int) {
+  require every count in counts { count >= 0 }
+  require 0 <= leaving <= total_in(parents, counts, category)
+  decreases counts.size
+  claim stay_behind(parents, counts, category, leaving, thinned(parents, counts, category, leaving))
+
+  if counts.size > 0 {
+    last = counts.size - 1
+    taken = if is_inside(parents, last, category) { min(counts[last], leaving) } else { 0 }
+    total_is_in_range(parents, counts[..last], category)
+    thinning_takes_them(parents, counts[..last], category, leaving - taken)
+  }
+}
+
+// If enough were recorded in `from`, the items may be just as they were recorded, and those that
+// leave may come from `category` first.
+pub proof fn recorded_items_could_leave(
+  parents: [Int],
+  counts: [Int],
+  allowance: Allowance,
+  from: Int,
+  leaving: Int,
+  category: Int,
+) {
+  require is_tree(parents), are_counts(parents, counts), may_miss(allowance, 0)
+  require 0 <= from < parents.size, 0 <= category < parents.size
+  require 0 <= leaving <= total_in(parents, counts, from)
+  claim could_keep(
+    parents,
+    counts,
+    allowance,
+    from,
+    leaving,
+    category,
+    total_after(parents, counts, from, leaving, category),
+  )
+
+  first = if is_inside(parents, category, from) { category } else { from }
+  total_is_in_range(parents, counts, first)
+  early = min(leaving, total_in(parents, counts, first))
+  between = thinned(parents, counts, first, early)
+  thinning_takes_them(parents, counts, first, early)
+  leaving_lowers_totals(parents, counts, first, early, between, from)
+  leaving_lowers_totals(parents, counts, first, early, between, category)
+
+  stayed = thinned(parents, between, from, leaving - early)
+  thinning_takes_them(parents, between, from, leaving - early)
+  leaving_lowers_totals(parents, between, from, leaving - early, stayed, category)
+  prove every at in 0..parents.size {
+    if is_inside(parents, at, first) { is_inside(parents, at, from) }
+  } by {
+    containers_nest(parents, at, first, from)
+  }
+
+  above_grows(parents, counts, from, category)
+  enough_stay(parents, counts, counts, from, leaving, stayed, category)
+  shows(parents, counts, allowance, from, leaving, category, Departure { real: counts, stayed })
+}
+
+// If too few were recorded in `from`, the items that stay may be just those that `rest` records.
+pub proof fn broader_items_could_leave(
+  parents: [Int],
+  counts: [Int],
+  allowance: Allowance,
+  from: Int,
+  leaving: Int,
+  rest: [Int],
+  category: Int,
+) {
+  require is_tree(parents), are_counts(parents, counts), are_counts(parents, rest)
+  require 0 <= from < parents.size, 0 <= category < parents.size
+  require leaving > total_in(parents, counts, from)
+  require may_miss(allowance, rest.sum() + leaving - counts.sum())
+  require every at in 0..parents.size {
+    total_in(parents, rest, at) == total_after(parents, counts, from, leaving, at)
+  }
+
+  claim could_keep(
+    parents,
+    counts,
+    allowance,
+    from,
+    leaving,
+    category,
+    total_in(parents, rest, category),
+  )
+
+  // Those that leave are all that were recorded in `from`, and as many more as it takes.
+  recorded = range_list(0, parents.size)
+    .map(at => if is_inside(parents, at, from) { counts[at] } else { rest[at] })
+  real = recorded.with_item_at(from, counts[from] + leaving - total_in(parents, counts, from))
+  same_inside(parents, recorded, counts, from, from)
+  one_count_changes(parents, recorded, real, from, from)
+  empty_inside(parents, rest, from)
+  sums_differ_inside(parents, real, rest, from)
+  prove stay_behind(parents, real, from, leaving, rest)
+  prove every at in 0..parents.size {
+    total_in(parents, real, at) >= total_in(parents, counts, at)
+  } by {
+    same_inside(parents, recorded, counts, from, at)
+    one_count_changes(parents, recorded, real, from, at)
+    leaving_lowers_totals(parents, real, from, leaving, rest, at)
+  }
+
+  shows(parents, counts, allowance, from, leaving, category, Departure { real, stayed: rest })
+}
+
+proof fn same_inside(parents: [Int], a: [Int], b: [Int], outer: Int, category: Int) {
+  require a.size == b.size,
+    every at, count in a {
+      if is_inside(parents, at, outer) { count == b[at] }
+    }
+
+  decreases a.size
+  claim if is_inside(parents, category, outer) {
+    total_in(parents, a, category) == total_in(parents, b, category)
+  }
+
+  if a.size > 0 {
+    last = a.size - 1
+    same_inside(parents, a[..last], b[..last], outer, category)
+    if is_inside(parents, last, category) { containers_nest(parents, last, category, outer) }
+  }
+}
+
+proof fn empty_inside(parents: [Int], counts: [Int], outer: Int) {
+  require every count in counts { count >= 0 }
+  require total_in(parents, counts, outer) == 0
+  decreases counts.size
+  claim every at, count in counts {
+    if is_inside(parents, at, outer) { count == 0 }
+  }
+
+  if counts.size > 0 {
+    total_is_in_range(parents, counts[..counts.size - 1], outer)
+    empty_inside(parents, counts[..counts.size - 1], outer)
+  }
+}
+
+proof fn sums_differ_inside(parents: [Int], a: [Int], b: [Int], outer: Int) {
+  require a.size == b.size, every at, count in a { is_inside(parents, at, outer) or count == b[at] }
+  decreases a.size
+  claim a.sum() - b.sum() == total_in(parents, a, outer) - total_in(parents, b, outer)
+
+  if a.size > 0 {
+    sums_differ_inside(parents, a[..a.size - 1], b[..b.size - 1], outer)
+  }
+}
+
+proof fn shows(
+  parents: [Int],
+  counts: [Int],
+  allowance: Allowance,
+  from: Int,
+  leaving: Int,
+  category: Int,
+  departure: Departure,
+) {
+  require is_tree(parents), are_counts(parents, counts), are_counts(parents, departure.real)
+  require covers(parents, departure.real, counts),
+    may_miss(allowance, departure.real.sum() - counts.sum())
+  require stay_behind(parents, departure.real, from, leaving, departure.stayed)
+  claim could_keep(
+    parents,
+    counts,
+    allowance,
+    from,
+    leaving,
+    category,
+    total_in(parents, departure.stayed, category),
+  )
+
+  totals_decide(parents, departure.real, counts, allowance)
 }
