@@ -78,11 +78,7 @@ pub proof fn items_that_stay_satisfy_the_rest(
   claim tally.without(name, count) returns rest and rest.allows(stayed)
 
   (parents, from) = (tally.tree.parents(), tally.tree.number(name))
-  totals_decide(parents, real, tally.counts, tally.allowance)
   enough_stay(parents, tally.counts, real, from, count, stayed, from)
-  prove not tally.has_at_most(from, count - 1) by {
-    could_be(parents, tally.counts, tally.allowance, Description { counts: real }, from)
-  }
 
   if tally.without(name, count) returns rest {
     prove every at in 0..parents.size {

@@ -13,22 +13,21 @@ import ./meaning {
   is_tree, may_miss, need_at_least, recorded_as, satisfies, stay_behind, total_in,
 }
 import ./proofs/leaving {
-  above_grows, broader_items_could_leave, recorded_items_could_leave, count_is_in_total,
-  earlier_counts_fix_above, enough_stay, has_given, taking_from, moving_up, total_after,
-  count_after,
+  above_grows, broader_items_could_leave, count_after, count_is_in_total, enough_stay, has_given,
+  moving_up, recorded_items_could_leave, taking_from, total_after,
 }
 import ./proofs/merging {
   children_need, covering_meets_need, merge_covers_both, merge_has_what_is_needed, need_can_be_met,
   need_in, need_is_a_minimum, need_is_in_range, own_need,
 }
-import ./proofs/pairing { containers_nest, totals_decide }
+import ./proofs/pairing { totals_decide }
 import ./proofs/room {
-  could_be, count_above, detail_stays_in_room, room_can_be_filled, room_in, room_is_a_limit,
-  room_is_in_range, total_is_the_fewest, totals_and_ceilings_decide,
+  count_above, detail_stays_in_room, room_can_be_filled, room_in, room_is_a_limit, room_is_in_range,
+  total_is_the_fewest, totals_and_ceilings_decide,
 }
 import ./proofs/totals {
-  children_fit, children_total, one_count_changes, only_its_total_falls, root_total_is_sum,
-  total_is_in_range, total_splits, totals_add_up, totals_fix_counts,
+  children_fit, children_total, only_its_total_falls, root_total_is_sum, total_is_in_range,
+  total_splits, totals_add_up, totals_fix_counts,
 }
 import ./tree as trees { quoted }
 
@@ -401,27 +400,23 @@ pub fn Tally.without(self, category: Str, count: Int) -> Tally
   }
 
   at = @tree.number(category)
+  if count < 0 { fail NegativeCount { category, count } }
+
   proof room_is_in_range(@tree.parents(), @counts, at)
-  proof total_is_in_range(@tree.parents(), @counts, at)
-  proof room_is_a_limit(@tree.parents(), @counts, @allowance, at, count - 1)
   proof room_can_be_filled(@tree.parents(), @counts, @allowance, at, count - 1)
   spec limit = room_in(@tree.parents(), @counts, at)
     + if @allowance is :up_to(missed) { missed } else { 0 }
   proof room_is_a_limit(@tree.parents(), @counts, @allowance, at, limit)
   proof room_can_be_filled(@tree.parents(), @counts, @allowance, at, limit - 1)
-  if count < 0 { fail NegativeCount { category, count } }
 
   var counts = @counts_in_doubt(at, count)
   spec gathered = counts
   proof count_is_in_total(@tree.parents(), gathered, at)
   prove every each in 0..at + 1 {
     count_above(@tree.parents(), gathered, each) == count_above(@tree.parents(), @counts, each)
-  } by {
-    earlier_counts_fix_above(@tree.parents(), gathered, @counts, each)
   }
 
   unrecorded = take_nearest_first(@tree.parents(), edit counts, at, count)
-  prove unrecorded == max(count - room_in(@tree.parents(), @counts, at), 0)
   prove every each in 0..counts.size {
     total_in(@tree.parents(), counts, each)
         == total_after(@tree.parents(), @counts, at, count, each)
@@ -469,7 +464,6 @@ fn Tally.counts_in_doubt(self, outer: Size, leaving: Count) -> List<Count> {
   var counts = copy @counts
   for category in reverse outer + 1..parents.size {
     invariant counts.size == parents.size and counts.sum() == @total()
-    invariant every at in 0..parents.size { inside[at] or counts[at] == @counts[at] }
     invariant every at in 0..parents.size {
       total_in(parents, counts, at)
         == @totals[at] - if at >= category and inside[at] { min(@totals[at], leaving) } else { 0 }
@@ -485,8 +479,6 @@ fn Tally.counts_in_doubt(self, outer: Size, leaving: Count) -> List<Count> {
     if inside[category] {
       spec before = counts
       proof total_splits(parents, @counts, category, category + 1)
-      proof total_is_in_range(parents, @counts, category)
-      proof children_fit(parents, @counts, category)
       moved = min(@totals[category], leaving)
       counts[category] -= moved
       counts[parents[category]] += moved
@@ -494,7 +486,6 @@ fn Tally.counts_in_doubt(self, outer: Size, leaving: Count) -> List<Count> {
     }
   }
 
-  proof total_splits(parents, @counts, outer, outer + 1)
   counts
 }
 
@@ -525,9 +516,7 @@ fn take_nearest_first(
   var at = from, owed = wanted
   loop {
     decreases at
-    invariant at < parents.size and is_inside(parents, from, at) and 0 <= owed <= wanted
     invariant owed == max(wanted - (on_hand - before[at] - count_above(parents, before, at)), 0)
-    invariant counts.size == parents.size and counts.sum() == before.sum() - (wanted - owed)
     invariant every each in 0..parents.size {
       if each > at and is_inside(parents, from, each) {
         has_given(parents, before, counts, each, wanted, on_hand)

@@ -317,9 +317,6 @@ internal fn Tree.inside(self, outer: Size) -> List<Bool> {
 
   var inside: List<Bool> = [outer == 0]
   for category in 1..@size() {
-    invariant inside.size == category
-    invariant every at, is_in in inside { is_in == is_inside(@parents(), at, outer) }
-
     inside.push(category == outer or inside[@parents()[category]])
   }
 

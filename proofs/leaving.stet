@@ -5,7 +5,7 @@ import ../meaning {
 import ../tallies { Allowance }
 import ./pairing { containers_nest, totals_decide }
 import ./room { count_above, other_branches_cover, room_in }
-import ./totals { one_count_changes, total_is_in_range, total_splits }
+import ./totals { one_count_changes }
 
 // The recorded items that a category still has once `leaving` items have left `from`.
 pub spec fn total_after(
@@ -71,20 +71,6 @@ pub proof fn taking_from(parents: [Int], before: [Int], after: [Int], from: Int,
 
   claim at == 0 or is_inside(parents, from, parents[at])
   claim every each in parents[at] + 1..at { not is_inside(parents, from, each) }
-
-  prove every each in 0..parents.size {
-    total_in(parents, after, each)
-      == total_in(parents, before, each)
-        + if each <= at and is_inside(parents, from, each) { after[at] - before[at] } else { 0 }
-  } by {
-    one_count_changes(parents, before, after, at, each)
-    containers_nest(parents, from, at, each)
-  }
-
-  containers_nest(parents, from, at, parents[at])
-  prove every each in parents[at] + 1..at { not is_inside(parents, from, each) } by {
-    containers_nest(parents, from, at, each)
-  }
 }
 
 // Moving items from a category up to its parent changes no other category's total.
@@ -114,17 +100,7 @@ pub proof fn count_is_in_total(parents: [Int], counts: [Int], category: Int) {
   claim counts[category] <= total_in(parents, counts, category)
 
   last = counts.size - 1
-  total_is_in_range(parents, counts[..last], category)
   if category < last { count_is_in_total(parents, counts[..last], category) }
-}
-
-pub proof fn earlier_counts_fix_above(parents: [Int], a: [Int], b: [Int], category: Int) {
-  require is_tree(parents), a.size == parents.size, b.size == parents.size, category < parents.size
-  require every at in 0..category { a[at] == b[at] }
-  decreases category
-  claim count_above(parents, a, category) == count_above(parents, b, category)
-
-  if category > 0 { earlier_counts_fix_above(parents, a, b, parents[category]) }
 }
 
 pub proof fn above_grows(parents: [Int], counts: [Int], inner: Int, outer: Int) {
@@ -166,7 +142,6 @@ proof fn leaving_lowers_totals(
       category,
     )
     if is_inside(parents, last, from) { containers_nest(parents, last, from, category) }
-    if is_inside(parents, last, category) { containers_nest(parents, last, category, from) }
   }
 }
 
@@ -188,10 +163,7 @@ pub proof fn enough_stay(
   claim 0 <= leaving <= total_in(parents, real, from)
   claim total_in(parents, stayed, category) >= total_after(parents, counts, from, leaving, category)
 
-  leaving_lowers_totals(parents, real, from, leaving, stayed, from)
   leaving_lowers_totals(parents, real, from, leaving, stayed, category)
-  total_is_in_range(parents, stayed, from)
-  total_is_in_range(parents, stayed, category)
   other_branches_cover(parents, real, counts, from, category)
 }
 
@@ -215,7 +187,6 @@ proof fn thinning_takes_them(parents: [Int], counts: [Int], category: Int, leavi
   if counts.size > 0 {
     last = counts.size - 1
     taken = if is_inside(parents, last, category) { min(counts[last], leaving) } else { 0 }
-    total_is_in_range(parents, counts[..last], category)
     thinning_takes_them(parents, counts[..last], category, leaving - taken)
   }
 }
@@ -244,13 +215,13 @@ pub proof fn recorded_items_could_leave(
   )
 
   first = if is_inside(parents, category, from) { category } else { from }
-  total_is_in_range(parents, counts, first)
   early = min(leaving, total_in(parents, counts, first))
   between = thinned(parents, counts, first, early)
   thinning_takes_them(parents, counts, first, early)
   leaving_lowers_totals(parents, counts, first, early, between, from)
   leaving_lowers_totals(parents, counts, first, early, between, category)
 
+  // The others leave from anywhere in `from`.
   stayed = thinned(parents, between, from, leaving - early)
   thinning_takes_them(parents, between, from, leaving - early)
   leaving_lowers_totals(parents, between, from, leaving - early, stayed, category)
@@ -261,7 +232,6 @@ pub proof fn recorded_items_could_leave(
   }
 
   above_grows(parents, counts, from, category)
-  enough_stay(parents, counts, counts, from, leaving, stayed, category)
   shows(parents, counts, allowance, from, leaving, category, Departure { real: counts, stayed })
 }
 
@@ -301,12 +271,13 @@ pub proof fn broader_items_could_leave(
   one_count_changes(parents, recorded, real, from, from)
   empty_inside(parents, rest, from)
   sums_differ_inside(parents, real, rest, from)
+
+  // So `rest` is what stays of `real`, and `real` has all that was recorded.
   prove stay_behind(parents, real, from, leaving, rest)
   prove every at in 0..parents.size {
     total_in(parents, real, at) >= total_in(parents, counts, at)
   } by {
     same_inside(parents, recorded, counts, from, at)
-    one_count_changes(parents, recorded, real, from, at)
     leaving_lowers_totals(parents, real, from, leaving, rest, at)
   }
 
@@ -339,10 +310,7 @@ proof fn empty_inside(parents: [Int], counts: [Int], outer: Int) {
     if is_inside(parents, at, outer) { count == 0 }
   }
 
-  if counts.size > 0 {
-    total_is_in_range(parents, counts[..counts.size - 1], outer)
-    empty_inside(parents, counts[..counts.size - 1], outer)
-  }
+  if counts.size > 0 { empty_inside(parents, counts[..counts.size - 1], outer) }
 }
 
 proof fn sums_differ_inside(parents: [Int], a: [Int], b: [Int], outer: Int) {

@@ -103,7 +103,7 @@ pub proof fn room_can_be_filled(
 }
 
 // One way that the items could be rules out any limit that it breaks.
-pub proof fn could_be(
+proof fn could_be(
   parents: [Int],
   counts: [Int],
   allowance: Allowance,
