@@ -513,12 +513,19 @@ fn take_nearest_first(
     }
   }
 
-  var at = from, owed = wanted
-  loop {
-    decreases at
-    invariant owed == max(wanted - (on_hand - before[at] - count_above(parents, before, at)), 0)
+  // A caller with `must terminate` can see that a `for` ends, but not a walk up the parents.
+  var next = from, owed = wanted
+  for at in reverse 0..from + 1 {
+    invariant (next < at or at == 0) and is_inside(parents, from, next)
+    invariant every each in next + 1..at { not is_inside(parents, from, each) }
+    invariant owed == max(
+      wanted
+        - on_hand
+        + if at == 0 { 0 } else { before[next] + count_above(parents, before, next) },
+      0,
+    )
     invariant every each in 0..parents.size {
-      if each > at and is_inside(parents, from, each) {
+      if each >= at and is_inside(parents, from, each) {
         has_given(parents, before, counts, each, wanted, on_hand)
       } else {
         counts[each] == before[each]
@@ -528,14 +535,17 @@ fn take_nearest_first(
       }
     }
 
-    spec earlier = counts
-    taken = min(counts[at], owed)
-    counts[at] -= taken
-    owed -= taken
-    proof taking_from(parents, earlier, counts, from, at)
-    if at == 0 { return owed }
-    at = parents[at]
+    if at == next {
+      spec earlier = counts
+      taken = min(counts[at], owed)
+      counts[at] -= taken
+      owed -= taken
+      proof taking_from(parents, earlier, counts, from, at)
+      if at > 0 { next = parents[at] }
+    }
   }
+
+  owed
 }
 
 // Keeps only these categories and the root. Each item moves to the nearest one that contains it.
