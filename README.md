@@ -48,6 +48,23 @@ again = Tally.new(birds, entries).with_allowance(allowance)
 Console.print("{again == flock}")  // true
 ```
 
+## Taking out the ones that left
+`without` takes a category and a number, and returns a tally of the items that stayed. The category is whatever the watcher could make out as they left, so it needn't be the one that they were recorded under.
+
+```stet
+// The flock is 20 duck, 30 mallard, 43 gull, and up to 2 more.
+Console.print("{flock.without("mallard", 4)}")  // 20 duck, 26 mallard, 43 gull, and up to 2 more
+Console.print("{flock.without("mallard", 35)}")  // 15 duck, 43 gull, and up to 2 more
+Console.print("{flock.without("gull", 44)}")  // 20 duck, 30 mallard, and up to 1 more
+_ = flock.without("gull", 46) catch TooFewItems(refusal) {
+  Console.print("{refusal}")  // can't take 46 out of "gull", which has 45 at most
+}
+```
+
+The recorded items in the category go first. The rest come off the counts of the broader categories, nearest first, and then off the allowance. Other branches keep their counts.
+
+The items that left may have been in any subcategory, so each of those loses the whole number, or all that it has. Four ducks that fly off might all be mallards, so the flock less 4 duck is also sure of just 26 mallards. A broad count can even grow: "3 mallard, 3 teal" less 2 duck is "2 duck, 1 mallard, 1 teal".
+
 ## Calls
 The numbers for Ana's ducks are from the first example.
 
@@ -58,6 +75,7 @@ The numbers for Ana's ducks are from the first example.
 | `Tally.new(tree, entries)` | Makes a tally from (category, count) entries. Entries for the same category add up, and a `NegativeCount` is refused. |
 | `a.with_allowance(allowance)` | Returns the same tally with this `Allowance` in place of its own. A `NegativeAllowance` is refused. |
 | `a.add(b)` | Pools tallies of different items, and adds their allowances. If either has no limit, the result has none. |
+| `a.without(name, n)` | Returns a tally of the items that stayed when `n` of that category left. It fails with `TooFewItems` if the category couldn't have had that many, and a `NegativeCount` is refused. |
 | `a.reconcile(b)` | Merges two descriptions of the same items, or fails with a `Conflict`. The result records the fewest items that would do, and has the lower ceiling. To merge more, call it again, in any order. |
 | `a.refines(b)` | Says whether `a` is a more detailed version of `b`: all items that satisfy `a` satisfy `b`. |
 | `a.coarsen(categories)` | Moves each item to the nearest of these categories that contains it, or else to the root. It keeps the allowance. |
@@ -67,9 +85,9 @@ The numbers for Ana's ducks are from the first example.
 | `a.total()`, `entries()` | The number of recorded items, and the counts that aren't 0. |
 | `a.allowance`, `tree` | The allowance and the tree. |
 
-A `Conflict` has the `category` that can't fit, the number of items that are `needed` there, and the smaller number that one description has `room` for, with its allowance. A tally with no limit always has room. A name that isn't in the tree fails with `UnknownCategory`, mixing trees with `DifferentTrees`, and a total or a ceiling that doesn't fit in an Int with `TooManyItems`. Every failure prints as a sentence, on one line. A tally prints its names as they are, for people to read, so store one as above, and compare with `==`, which needs equal allowances too.
+A `Conflict` has the `category` that can't fit, the number of items that are `needed` there, and the smaller number that one description has `room` for, with its allowance. `TooFewItems` has the `category`, the number that was `asked` for, and the `most` that it could have. A tally with no limit always has room, and always has enough. A name that isn't in the tree fails with `UnknownCategory`, mixing trees with `DifferentTrees`, and a total or a ceiling that doesn't fit in an Int with `TooManyItems`. Every failure prints as a sentence, on one line. A tally prints its names as they are, for people to read, so store one as above, and compare with `==`, which needs equal allowances too.
 
-Tallies share their tree, and each takes 16 bytes for every category in it. Making, combining or comparing tallies takes time in proportion to the size of the tree, however large the counts and allowances are. Adding two over a million categories takes about 20 ms. `at_most` takes time in proportion to its category's depth.
+Tallies share their tree, and each takes 16 bytes for every category in it. Making, combining or comparing tallies, or taking items out, takes time in proportion to the size of the tree, however large the numbers are. Adding two over a million categories takes about 20 ms. `at_most` takes time in proportion to its category's depth.
 
 ## What's proved
 - **A tree** has the root and the links that it was given, and no others, and `categories`, `has` and `parent` report them. Links are only refused for a fault that they really have, at the category that's named.
@@ -77,10 +95,13 @@ Tallies share their tree, and each takes 16 bytes for every category in it. Maki
 - **Two trees are equal** exactly when they have the same root and links, and a call fails with `DifferentTrees` exactly when they aren't.
 - **`Tally.new`** succeeds exactly when every name is in the tree, no count is negative and the total fits. Then `count` gives each name the sum of its entries, `total` gives the sum of them all, and the allowance is 0.
 - **`with_allowance`** succeeds exactly when the allowance isn't negative and any ceiling fits, and changes nothing else. No tally has a negative allowance, or a ceiling that doesn't fit.
-- **A refusal is for a real fault.** An `UnknownCategory` has a name that the call was given and the tree lacks, and a `NegativeCount` has one of the negative entries. A `NegativeAllowance` has the one that was given. From `Tally.new`, `TooManyItems` means that the positive counts add up to more than an Int holds.
+- **A refusal is for a real fault.** An `UnknownCategory` has a name that the call was given and the tree lacks, and a `NegativeCount` has one of the negative entries, or the name and number that `without` was given. A `NegativeAllowance` has the one that was given. From `Tally.new`, `TooManyItems` means that the positive counts add up to more than an Int holds.
 - **`entries`** lists each count that isn't 0 once, under its own name, in the outline's order. Passing that list to `Tally.new`, and then the allowance to `with_allowance`, makes an equal tally.
 - **`at_least` and `at_most`** are exact. Any items that satisfy the tally have a number between the two in that category, and both limits can be reached. For a name in the tree, `at_most` fails exactly when the allowance has no limit.
 - **Adding** gives each category the sum of its two counts, and adds the allowances, or has no limit if either has none. Items that satisfy one tally, together with items that satisfy the other, satisfy the sum. On one tree, it only fails if the total or the ceiling is too large.
+- **Taking items out** lowers the ceiling by exactly the number, and a tally with no limit still has none. The recorded items in the category, and in each subcategory, fall by the number or to 0. The broader counts give up what's lacking, nearest first, and other branches keep theirs. Taking out 0 gives an equal tally.
+- **Whichever items left,** if they were in the category and among items that satisfied the tally, those that stayed satisfy the result. No certain detail is lost: in each category, the result's `at_least` is a number that could really have stayed.
+- **`without` fails** exactly when the name is unknown, or else the number is negative, or else no items that satisfy the tally have that many in the category. The `most` in `TooFewItems` is exact.
 - **Coarsening** keeps the total and the allowance, and any items that satisfy the original satisfy the result. Each category that's kept has as many recorded items inside it as before. No other has a count of its own, except the root.
 - **`a.refines(b)`** is true exactly when all items that satisfy `a` satisfy `b`.
 - **Reconciling** on one tree succeeds exactly when some items satisfy both descriptions, with one exception. Two with no limit never conflict, but fail with `TooManyItems` if it takes more items than an Int holds to satisfy both.
@@ -96,9 +117,9 @@ The proofs say nothing about time, running out of memory, or more categories tha
 - How a tally or a failure prints.
 - That of several faults in some entries, or several unknown names, the first is reported.
 - That tallies with different allowances aren't equal.
-- That a million categories take neither quadratic time nor too much stack, even with the largest allowance.
+- That a million categories take neither quadratic time nor too much stack, even with the largest allowance, or the largest number to take out.
 
-The tests also compare the package with a model that tries every pairing of items, with and without allowances. It shares no definitions with the claims, so it checks those too.
+The tests also compare the package with a model that tries every pairing of items, with and without allowances, and every way that some could leave. It shares no definitions with the claims, so it checks those too.
 
 ## What's checked at run time
 A negative depth for `coarsen_to_depth` isn't a `Depth`, so it panics where the caller passes it. For a number from outside, use `Depth.of(n)`, which is none if it's negative.

@@ -401,6 +401,7 @@ test "taking out 0 gives an equal tally" {
 
 test "what a category lacks comes off the broader ones, nearest first" {
   expect "{tally([("duck", 5), ("gull", 3)]).without("mallard", 2)}" == "3 duck, 3 gull"
+  expect "{flock().without("mallard", 35)}" == "15 duck, 43 gull, and up to 2 more"
 
   seen = tally([("bird", 3), ("duck", 2), ("mallard", 1), ("gull", 4)])
   expect "{seen.without("mallard", 2)}" == "3 bird, 1 duck, 4 gull"

@@ -35,6 +35,9 @@ fn main() {
   shore = ana_shore.reconcile(ben_shore)
   Console.print("The shore:   {shore}")
 
+  // Four mallards fly off.
+  Console.print("Then:        {shore.without("mallard", 4)}")
+
   // These two are all that has to be stored, beside the tree.
   (entries, allowance) = (shore.entries(), shore.allowance)
   Console.print("Made again:  {Tally.new(birds, entries).with_allowance(allowance)}")

@@ -13,6 +13,7 @@ test "the demo reconciles, adds and coarsens, and explains a conflict" {
     "In brief:    1 bird, 11 duck, 3 gull",
     "Four gulls?  \"gull\" can't fit: the tallies need 4 there, but one only has room for 3",
     "The shore:   20 duck, 30 mallard, 43 gull, and up to 2 more",
+    "Then:        20 duck, 26 mallard, 43 gull, and up to 2 more",
     "Made again:  20 duck, 30 mallard, 43 gull, and up to 2 more",
   ]
 }
