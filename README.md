@@ -100,8 +100,9 @@ Tallies share their tree, and each takes 16 bytes for every category in it. Maki
 - **`at_least` and `at_most`** are exact. Any items that satisfy the tally have a number between the two in that category, and both limits can be reached. For a name in the tree, `at_most` fails exactly when the allowance has no limit.
 - **Adding** gives each category the sum of its two counts, and adds the allowances, or has no limit if either has none. Items that satisfy one tally, together with items that satisfy the other, satisfy the sum. On one tree, it only fails if the total or the ceiling is too large.
 - **Taking items out** lowers the ceiling by exactly the number, and a tally with no limit still has none. The recorded items in the category, and in each subcategory, fall by the number or to 0. The broader counts give up what's lacking, nearest first, and other branches keep theirs. Taking out 0 gives an equal tally.
-- **Whichever items left,** if they were in the category and among items that satisfied the tally, those that stayed satisfy the result. No certain detail is lost: in each category, the result's `at_least` is a number that could really have stayed.
-- **`without` fails** exactly when the name is unknown, or else the number is negative, or else no items that satisfy the tally have that many in the category. The `most` in `TooFewItems` is exact.
+- **The items that stayed satisfy the result** of `without`, if all the items satisfied the tally before. It doesn't matter which of the category's items left.
+- **After `without`, `at_least` is the fewest that could have stayed** in each category. But `at_most` can be more than could have stayed, since a tally can't say "a mallard or a gull". "10 mallard, 10 gull" less 4 bird is "4 bird, 6 mallard, 6 gull", which has room for 4 ducks of another kind, though there were none. Later calls go by the new tally alone.
+- **`without` fails** exactly when the name is unknown, the number is negative, or the tally doesn't allow that many in the category. It reports the first of those that applies, and the `most` in `TooFewItems` is exact.
 - **Coarsening** keeps the total and the allowance, and any items that satisfy the original satisfy the result. Each category that's kept has as many recorded items inside it as before. No other has a count of its own, except the root.
 - **`a.refines(b)`** is true exactly when all items that satisfy `a` satisfy `b`.
 - **Reconciling** on one tree succeeds exactly when some items satisfy both descriptions, with one exception. Two with no limit never conflict, but fail with `TooManyItems` if it takes more items than an Int holds to satisfy both.
@@ -111,7 +112,7 @@ Tallies share their tree, and each takes 16 bytes for every category in it. Maki
 - **A conflict is real, and its numbers are exact.** `needed` is the fewest items in the category that could hold what both descriptions put there. `room` is the most that the stricter of them allows, and that's fewer. No later category in the outline has that problem, so none inside this one does.
 - **Every call returns or fails,** whatever it's given, unless that's a negative depth. Nothing in the package panics, not even printing, so no sum overflows and no index is out of range.
 
-The proofs say nothing about time, running out of memory, or more categories than a Map can hold. They rest on the definitions in meaning.stet, the spec functions beside the claims and the tree's one-line getters, so read those to judge what's claimed. laws.stet has the rules that compare several calls on tallies, and proofs/ has the lemmas.
+The proofs say nothing about time, running out of memory, or more categories than a Map can hold. To judge what's claimed, read the definitions that the claims use: meaning.stet, the spec functions beside the claims, and the tree's one-line getters. The counts that `without` leaves are defined at the top of proofs/leaving.stet and proofs/room.stet. The rest of proofs/ is lemmas, and laws.stet has the rules that compare several calls on tallies.
 
 ## What's only tested
 - How a tally or a failure prints.
