@@ -1,5 +1,21 @@
 # Reviews
 
+## 2027-01-08, second review, at 9397b19
+**No bug found.** This one looked where the review below didn't, again from programs that import the package.
+
+- **Making trees.** Every list of up to four links among five names, one of them empty: 406,901 lists. Just the real trees were accepted, and each refusal named a real fault.
+- **Long runs of calls.** 2,000 known flocks on trees of up to 200 categories, each put through 100 steps of pooling, reconciling, coarsening, taking out and reloading. The real flock always satisfied the tally, and no original changed. Taking items out of one category a few at a time gave the same tally as taking them out at once.
+- **Storing.** A tree and a tally saved as JSON, in the parts that README.md lists, came back equal. A caller can't give a tally a format of its own to get around `Tally.new`.
+- **Time on awkward input.** 100,000 categories with names of up to 1,800 bytes that are nearly alike, repeated links and names, a wrong root, and equal trees that were made apart. No call took over 2 s, and time grew about as the input did.
+- **Other ways to run it.** Several cores sharing one tree gave the same answers as one. So did JavaScript and WebAssembly builds, on a few calls with counts up to the largest Int.
+- **Using and shipping it.** README.md's examples print what it says, in a released program. An importer can prove the package's claims, and use those on `add` and `without` in its own. `stet release --scripts` passes on a clean copy.
+- **Failures with very long names.** They keep their numbers and stay on one line. A name that's cut off in the middle of a character ends in an escape such as `\xf0...`, which does no harm.
+
+### For the owner to decide
+The first review's four points are still open. There is one more.
+
+5. **Many small tallies on a large tree are costly.** On a tree of 100,000 categories, 1,000 tallies of one item each took 1.6 GB. Pooling 100,000 such tallies with `add` took 33 s, where one `Tally.new` of all their entries gave an equal tally in 11 ms. This isn't counted as a bug, since README.md gives both costs. But it would hurt someone who keeps a tally for each checklist, on a full taxonomy. Is that use meant to be served? If not, README.md could advise keeping the entries, and making one tally of them.
+
 ## 2027-01-08, at 42f3d68
 **No bug found.** Everything was tried from a separate program that imports the package.
 
