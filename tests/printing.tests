@@ -1,5 +1,5 @@
 // Tests how a tally prints, whatever its names are.
-import tallies { Tally, Tree }
+import tallies { Allowance, Tally, Tree, UnknownCategory }
 
 // Each name is a category directly under the root.
 fn tally(entries: [(Text, Int)]) -> Tally {
@@ -35,4 +35,107 @@ test "a long name is never cut off" {
   expect "{one(start + end)}" == "1 \"{start}{end}\""
   expect "{one(start)}" == "1 {start}"
   expect "{one("\n".repeat(2000))}" == "1 \"{`\x0a`.repeat(2000)}\""
+}
+
+// Undoes the escapes between a name's quotes. `\xhh` is a byte, and `\x{hh}` is the character that
+// stands for that byte in a file's name.
+fn unescaped(shown: Str) -> Text? {
+  parts = shown.split('\\').list()
+  var name = copy parts[0].bytes
+  for part in parts[1..] {
+    if part.strip_prefix("x\{") is some(rest) {
+      name.extend("{try Char.of(0x10fe00 + u32(try rest[..2].parse_digits(16)))}")
+      name.extend(try rest[2..].strip_prefix("}"))
+    } else {
+      name.push(u8(try (try part.strip_prefix("x"))[..2].parse_digits(16)))
+      name.extend(part[3..])
+    }
+  }
+
+  name.into_text()
+}
+
+// Reads a printed tally as a person would. If every tally reads back, no two of them print alike.
+fn read_back(tree: Tree, line: Str) -> Tally? {
+  var entries = List<(Text, Int)>(), rest = line.trim_prefix("nothing")
+  while rest.cut(' ') is (number, some(after)) and number.to_int() is some(count) {
+    if after.strip_prefix("\"") is some(inside) {
+      end = try inside.find('"')
+      entries.push((try unescaped(inside[..end]), count))
+      rest = inside[end + 1..].trim_prefix(", ")
+    } else {
+      end = after.find_or_end(',')
+      entries.push((after[..end], count))
+      rest = after[end..].trim_prefix(", ")
+    }
+  }
+
+  ending = rest.trim_prefix(", ")
+  allowance: Allowance = match ending {
+    "" => :up_to(0)
+    "and perhaps more" => :no_limit
+    else => :up_to(try ending.trim_prefix("and up to ").trim_suffix(" more").to_int())
+  }
+
+  (Tally.new(tree, entries).with_allowance(allowance)) catch _ { return none }
+}
+
+// Names are made of these, so that they often look like the rest of a line, or like an escape.
+const pieces: List<Text> = [
+  "duck",
+  " ",
+  ",",
+  ", 2 ",
+  "7",
+  "nothing",
+  ", and up to 5 more",
+  "and perhaps more",
+  "...",
+  "'",
+  "é",
+  "\"",
+  `\`,
+  `\x0a`,
+  "x\{c3}",
+  "\n",
+  "\r",
+  "\0",
+  "\u{1b}",
+  "\u{85}",
+  "\u{2028}",
+  "\u{202e}",
+  "\u{10fec3}",
+  "\u{10fea9}",
+]
+
+fn expect_readable(seen: Tally) {
+  line = "{seen}"
+  expect not line.chars.any(c => c.is_unsafe_to_print())
+  expect read_back(seen.tree, line) == seen
+}
+
+test "any tally prints on one line, which says just which tally it is" (
+  picks: List<(List<u8>, u8)>,
+  other: Text,
+  missed: u8?,
+) {
+  entries: List<(Text, Int)> = picks.map(((name, count)) => {
+    (name.map(pick => pieces[pick % pieces.size]).join(""), Int(count))
+  })
+
+  allowance: Allowance = if missed is some(most) { :up_to(most) } else { :no_limit }
+  expect_readable(tally(entries).with_allowance(allowance))
+
+  // This name may be any text at all, so it's the root's, where it can't clash with another.
+  expect_readable(Tally.new(Tree.new(other, []), [(other, 1)]).with_allowance(allowance))
+}
+
+test "every character is quoted and escaped just as in a failure, but a comma is quoted too" {
+  for code in 0..=0x10ffff {
+    c = Char.of(u32(code)) else continue
+    name = "a{c}b"
+    in_failure = "{UnknownCategory { name }}".trim_prefix("the tree has no category ")
+    is_bare = c != ',' and in_failure == "\"{name}\""
+    expect "{one(name)}" == "1 {if is_bare { name } else { in_failure }}"
+  }
 }
