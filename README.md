@@ -85,7 +85,9 @@ The numbers for Ana's ducks are from the first example.
 | `a.total()`, `entries()` | The number of recorded items, and the counts that aren't 0. |
 | `a.allowance`, `tree` | The allowance and the tree. |
 
-A `Conflict` has the `category` that can't fit, the number of items that are `needed` there, and the smaller number that one description has `room` for, with its allowance. `TooFewItems` has the `category`, the number that was `asked` for, and the `most` that it could have. A tally with no limit always has room, and always has enough. A name that isn't in the tree fails with `UnknownCategory`, mixing trees with `DifferentTrees`, and a total or a ceiling that doesn't fit in an Int with `TooManyItems`. Every failure prints as a sentence, on one line. A tally prints its names as they are, for people to read, so store one as above, and compare with `==`, which needs equal allowances too.
+A `Conflict` has the `category` that can't fit, the number of items that are `needed` there, and the smaller number that one description has `room` for, with its allowance. `TooFewItems` has the `category`, the number that was `asked` for, and the `most` that it could have. A tally with no limit always has room, and always has enough. A name that isn't in the tree fails with `UnknownCategory`, mixing trees with `DifferentTrees`, and a total or a ceiling that doesn't fit in an Int with `TooManyItems`. Every failure prints as a sentence, on one line.
+
+A tally prints on one line too. A name is put in double quotes if it's empty, or has a comma or any character that a failure escapes: a double quote, a backslash, a control character, a line or paragraph separator, or a mark that changes the direction of text. Inside the quotes it's escaped as in a failure, but never cut off, as in `3 "Gull, Herring", 2 Ross's Gull, 1 "teal\x0a9 swan"`. `entries` has the exact names. The line is for people to read, so store a tally as above, and compare with `==`, which needs equal allowances too.
 
 Tallies share their tree, and each takes 16 bytes for every category in it. Making, combining or comparing tallies, or taking items out, takes time in proportion to the size of the tree, however large the numbers are. Adding two over a million categories takes about 20 ms. `at_most` takes time in proportion to its category's depth.
 
@@ -115,7 +117,7 @@ Tallies share their tree, and each takes 16 bytes for every category in it. Maki
 The proofs say nothing about time, running out of memory, or more categories than a Map can hold. To judge what's claimed, read the definitions that the claims use: meaning.stet, the spec functions beside the claims, and the tree's one-line getters. The counts that `without` leaves are defined at the top of proofs/leaving.stet and proofs/room.stet. The rest of proofs/ is lemmas, and laws.stet has the rules that compare several calls on tallies.
 
 ## What's only tested
-- How a tally or a failure prints.
+- How a tally or a failure prints. That includes that a tally is one line with no control character, and that two on one tree only print alike if they're equal.
 - That of several faults in some entries, or several unknown names, the first is reported.
 - That tallies with different allowances aren't equal.
 - That a million categories take neither quadratic time nor too much stack, even with the largest allowance, or the largest number to take out.

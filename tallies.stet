@@ -80,7 +80,7 @@ Tally is Equal
 
 Tally is Shown {
   fn text(self) -> Text {
-    listed = @entries().map(((category, count)) => "{count} {category}").join(", ")
+    listed = @entries().map(((category, count)) => "{count} {printed_name(category)}").join(", ")
     recorded: Text = if @total() == 0 { "nothing" } else { listed }
     match @allowance {
       :up_to(0) => recorded
@@ -89,6 +89,22 @@ Tally is Shown {
     }
   }
 }
+
+// A name as a tally prints it. It's only left bare if it can't be mistaken for anything else.
+fn printed_name(name: Str) -> Text {
+  if not name.is_empty() and not name.chars.any(c => c == ',' or is_escaped(c)) { return name }
+
+  // `quoted` would cut a long name off, so it's given one character at a time.
+  var printed: Text = "\""
+  for c in name.chars {
+    if is_escaped(c) { printed.add(quoted("{c}").trim_chars("\"")) } else { printed.push_char(c) }
+  }
+
+  printed + "\""
+}
+
+// Whether a failure escapes this character in a name.
+fn is_escaped(c: Char) -> Bool { c is '"' | '\\' or c.is_unsafe_to_print() }
 
 pub data NegativeCount { category: Text, count: Int }
 

@@ -93,9 +93,22 @@ fn refuse_cycle() {
   panic("a cycle was accepted")
 }
 
+// A million names that need quotes, and then one name with a million escapes.
+fn print_odd_names() {
+  names: List<Text> = List.filled_by(size, n => "{n.zero_pad(6)},\n")
+  tree = Tree.new("root", names.map(name => (name, "root")))
+  line = "{Tally.new(tree, names.map(name => (name, 1)))}"
+  check(line == List.filled_by(size, n => "1 \"{n.zero_pad(6)},\\x0a\"").join(", "), "printing")
+
+  long = "\n".repeat(size)
+  alone = Tally.new(Tree.new(long, []), [(long, 1)])
+  check("{alone}" == "1 \"{`\x0a`.repeat(size)}\"", "printing a long name")
+}
+
 fn main() {
   run("wide", _ => 0)
   run("deep", n => n - 1)
   run("bushy", n => n / 2)
   refuse_cycle()
+  print_odd_names()
 }
