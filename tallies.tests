@@ -118,6 +118,12 @@ test "coarsening to a depth leaves broader items where they are" {
   expect field_count().coarsen_to_depth(99) == field_count()
 }
 
+test "a negative depth is refused, and the caller goes on" {
+  depth = each(-1, Int.min_value())
+  _ = (field_count().coarsen_to_depth(depth)) catch _ { return }
+  expect false
+}
+
 test "a depth can be as large as any Int, as a caller who wants no limit would pass" {
   depth = each(Size.largest() + 1, Int.max_value())
   expect field_count().coarsen_to_depth(depth) == field_count()
