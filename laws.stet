@@ -1,8 +1,8 @@
 // Rules that compare several calls. Nothing calls these, and they're proved for all tallies.
 part of tallies
 
-// Every call returns or fails, whatever it's given, unless that's a negative depth. A function's
-// own claims can't say this, since they take its `require` clauses and parameter types for granted.
+// Every call returns or fails, whatever it's given. A function's own claims can't say this, since
+// they take its `require` clauses and parameter types for granted.
 pub proof fn calls_take_any_input(
   tree: Tree,
   a: Tally,
@@ -15,7 +15,7 @@ pub proof fn calls_take_any_input(
   count: Int,
   depth: Int,
 ) {
-  require Int.min_value() <= count <= Int.max_value(), 0 <= depth <= Int.max_value()
+  require Int.min_value() <= count <= Int.max_value(), Int.min_value() <= depth <= Int.max_value()
   claim Tree.new(name, links) returns _ or Tree.new(name, links) fails _
   claim tree.categories() returns _ and tree.has(name) returns _
   claim tree.parent(name) returns _ or tree.parent(name) fails _
