@@ -16,7 +16,7 @@ A tally's *allowance* is the most items that it may have missed, or no limit. It
 8. Tallies are only combined or compared if their trees have the same root and links.
 9. Recording, reading and listing a tally, or changing its allowance, lose no recorded item, invent none and move none to another name.
 10. `at_least` and `at_most` are the fewest and the most items that a category could really have. With no limit there is no most, and `at_most` fails.
-11. No input crashes or hangs the caller, unless it's a negative depth.
+11. No input crashes or hangs the caller. A negative count, allowance or depth is a failure that it can catch.
 12. No allowance is negative, and every total and every ceiling fits in an Int. A call that would break that fails.
 13. Where every allowance is 0, no item is ever taken to have been missed: results have an allowance of 0, and tallies with different totals neither merge nor refine each other.
 14. Taking items out removes exactly that many: the ceiling falls by the number, and a tally with no limit still has none. Other branches keep their counts.

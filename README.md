@@ -79,7 +79,7 @@ The numbers for Ana's ducks are from the first example.
 | `a.reconcile(b)` | Merges two descriptions of the same items, or fails with a `Conflict`. The result records the fewest items that would do, and has the lower ceiling. To merge more, call it again, in any order. |
 | `a.refines(b)` | Says whether `a` is a more detailed version of `b`: all items that satisfy `a` satisfy `b`. |
 | `a.coarsen(categories)` | Moves each item to the nearest of these categories that contains it, or else to the root. It keeps the allowance. |
-| `a.coarsen_to_depth(n)` | Does the same with the categories down to `n` levels below the root. |
+| `a.coarsen_to_depth(n)` | Does the same with the categories down to `n` levels below the root. A `NegativeDepth` is refused. |
 | `a.count(name)` | The items known by just that category: 4 for Ana's ducks. |
 | `a.at_least(name)`, `at_most(name)` | The items that must be in it, and that could be: 6 and 9 for Ana's ducks. `at_most` includes the allowance, and fails with `NoLimit` if that has none. |
 | `a.total()`, `entries()` | The number of recorded items, and the counts that aren't 0. |
@@ -97,7 +97,7 @@ Tallies share their tree, and each takes 16 bytes for every category in it. Maki
 - **Two trees are equal** exactly when they have the same root and links, and a call fails with `DifferentTrees` exactly when they aren't.
 - **`Tally.new`** succeeds exactly when every name is in the tree, no count is negative and the total fits. Then `count` gives each name the sum of its entries, `total` gives the sum of them all, and the allowance is 0.
 - **`with_allowance`** succeeds exactly when the allowance isn't negative and any ceiling fits, and changes nothing else. No tally has a negative allowance, or a ceiling that doesn't fit.
-- **A refusal is for a real fault.** An `UnknownCategory` has a name that the call was given and the tree lacks, and a `NegativeCount` has one of the negative entries, or the name and number that `without` was given. A `NegativeAllowance` has the one that was given. From `Tally.new`, `TooManyItems` means that the positive counts add up to more than an Int holds.
+- **A refusal is for a real fault.** An `UnknownCategory` has a name that the call was given and the tree lacks, and a `NegativeCount` has one of the negative entries, or the name and number that `without` was given. A `NegativeAllowance` or a `NegativeDepth` has the one that was given. From `Tally.new`, `TooManyItems` means that the positive counts add up to more than an Int holds.
 - **`entries`** lists each count that isn't 0 once, under its own name, in the outline's order. Passing that list to `Tally.new`, and then the allowance to `with_allowance`, makes an equal tally.
 - **`at_least` and `at_most`** are exact. Any items that satisfy the tally have a number between the two in that category, and both limits can be reached. For a name in the tree, `at_most` fails exactly when the allowance has no limit.
 - **Adding** gives each category the sum of its two counts, and adds the allowances, or has no limit if either has none. Items that satisfy one tally, together with items that satisfy the other, satisfy the sum. On one tree, it only fails if the total or the ceiling is too large.
@@ -105,14 +105,14 @@ Tallies share their tree, and each takes 16 bytes for every category in it. Maki
 - **The items that stayed satisfy the result** of `without`, if all the items satisfied the tally before. It doesn't matter which of the category's items left.
 - **After `without`, `at_least` is the fewest that could have stayed** in each category. But `at_most` can be more than could have stayed, since a tally can't say "a mallard or a gull". "10 mallard, 10 gull" less 4 bird is "4 bird, 6 mallard, 6 gull", which has room for 4 ducks of another kind, though there were none. Later calls go by the new tally alone.
 - **`without` fails** exactly when the name is unknown, the number is negative, or the tally doesn't allow that many in the category. It reports the first of those that applies, and the `most` in `TooFewItems` is exact.
-- **Coarsening** keeps the total and the allowance, and any items that satisfy the original satisfy the result. Each category that's kept has as many recorded items inside it as before. No other has a count of its own, except the root.
+- **Coarsening** keeps the total and the allowance, and any items that satisfy the original satisfy the result. Each category that's kept has as many recorded items inside it as before. No other has a count of its own, except the root. `coarsen_to_depth` fails exactly when the depth is negative.
 - **`a.refines(b)`** is true exactly when all items that satisfy `a` satisfy `b`.
 - **Reconciling** on one tree succeeds exactly when some items satisfy both descriptions, with one exception. Two with no limit never conflict, but fail with `TooManyItems` if it takes more items than an Int holds to satisfy both.
 - **Items satisfy a merged tally** exactly when they satisfy both descriptions. Its own recorded items satisfy both, and no fewer would. Its ceiling is the lower of the two, and it has no limit only if neither has one.
 - **With allowances of 0,** a merged tally has the same total as each description and an allowance of 0, and a tally only refines one with the same total.
 - **The order of reconciling** two or three descriptions changes neither whether they merge nor the merged tally. Swapping two gives the same conflict, but with three, another order may name another category, or fail with `TooManyItems` first.
 - **A conflict is real, and its numbers are exact.** `needed` is the fewest items in the category that could hold what both descriptions put there. `room` is the most that the stricter of them allows, and that's fewer. No later category in the outline has that problem, so none inside this one does.
-- **Every call returns or fails,** whatever it's given, unless that's a negative depth. Nothing in the package panics, not even printing, so no sum overflows and no index is out of range.
+- **Every call returns or fails,** whatever it's given. Nothing in the package panics, not even printing, so no sum overflows and no index is out of range.
 
 The proofs say nothing about time, running out of memory, or more categories than a Map can hold. To judge what's claimed, read the definitions that the claims use: meaning.stet, the spec functions beside the claims, and the tree's one-line getters. The counts that `without` leaves are defined at the top of proofs/leaving.stet and proofs/room.stet. The rest of proofs/ is lemmas, and laws.stet has the rules that compare several calls on tallies.
 
@@ -124,7 +124,5 @@ The proofs say nothing about time, running out of memory, or more categories tha
 
 The tests also compare the package with a model that tries every pairing of items, with and without allowances, and every way that some could leave. It shares no definitions with the claims, so it checks those too.
 
-## What's checked at run time
-A negative depth for `coarsen_to_depth` isn't a `Depth`, so it panics where the caller passes it. For a number from outside, use `Depth.of(n)`, which is none if it's negative.
-
+## Strict programs
 To prove that your own code can't panic, put `claim never panics` on the function that uses tallies. With a `must not panic` line in your program, Stet reports this package's guards as unproved. In the same way, use `claim terminates` and not a `must terminate` line. `stet add` warns of one loop, in `at_most`, which is proved here to end.

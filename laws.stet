@@ -28,7 +28,7 @@ pub proof fn calls_take_any_input(
   claim a.add(b) returns _ or a.add(b) fails _
   claim a.without(name, count) returns _ or a.without(name, count) fails _
   claim a.coarsen(names) returns _ or a.coarsen(names) fails _
-  claim a.coarsen_to_depth(depth) returns _
+  claim a.coarsen_to_depth(depth) returns _ or a.coarsen_to_depth(depth) fails _
   claim a.refines(b) returns _ or a.refines(b) fails _
   claim a.reconcile(b) returns _ or a.reconcile(b) fails _
 }

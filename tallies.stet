@@ -36,6 +36,8 @@ pub type TreeError = trees.TreeError
 pub type UnknownCategory = trees.UnknownCategory
 
 pub type Count = Int where it >= 0
+
+// The depths that `coarsen_to_depth` accepts, for a caller who wants to check one beforehand.
 pub type Depth = Int where it >= 0
 
 // The most items that a tally may have missed, which may be in any category. The number is a plain
@@ -593,18 +595,29 @@ pub fn Tally.coarsen(self, categories: [Text]) -> Tally fails UnknownCategory {
   @keeping(is_kept)
 }
 
+pub data NegativeDepth { depth: Int }
+
+NegativeDepth is Shown {
+  fn text(self) -> LogLine { "the depth is {@depth}, which is negative" }
+}
+
 // Keeps only the categories that are at most `depth` levels below the root.
-pub fn Tally.coarsen_to_depth(self, depth: Depth) -> Tally {
-  claim @is_version_of(result) and result.total() == @total()
-  claim result.allowance == @allowance
-  claim every at in 1..@tree.size() {
-    if depth_of(@tree.parents(), at) <= depth {
-      result.totals[at] == @totals[at]
-    } else {
-      result.counts[at] == 0
+pub fn Tally.coarsen_to_depth(self, depth: Int) -> Tally fails NegativeDepth {
+  claim succeeds == (depth >= 0)
+  claim if fails NegativeDepth(negative) { negative.depth == depth }
+  claim if succeeds { @is_version_of(result) and result.total() == @total() }
+  claim if succeeds { result.allowance == @allowance }
+  claim if succeeds {
+    every at in 1..@tree.size() {
+      if depth_of(@tree.parents(), at) <= depth {
+        result.totals[at] == @totals[at]
+      } else {
+        result.counts[at] == 0
+      }
     }
   }
 
+  if depth < 0 { fail NegativeDepth { depth } }
   @keeping(@tree.depths().map(each => each <= depth))
 }
 

@@ -120,8 +120,7 @@ test "coarsening to a depth leaves broader items where they are" {
 
 test "a negative depth is refused, and the caller goes on" {
   depth = each(-1, Int.min_value())
-  _ = (field_count().coarsen_to_depth(depth)) catch _ { return }
-  expect false
+  expect field_count().coarsen_to_depth(depth) fails NegativeDepth(found) and found.depth == depth
 }
 
 test "a depth can be as large as any Int, as a caller who wants no limit would pass" {
@@ -465,6 +464,7 @@ test "a failure says what's wrong, and with which category" {
   expect "{UnknownCategory { name: "owl" }}" == "the tree has no category \"owl\""
   expect "{TooManyItems {}}" == "a tally can't hold more than 9223372036854775807 items"
   expect "{NegativeAllowance { allowance: -1 }}" == "the allowance is -1, which is negative"
+  expect "{NegativeDepth { depth: -1 }}" == "the depth is -1, which is negative"
   expect "{NoLimit {}}" == "the tally may have missed any number of items, so there is no most"
   expect "{TooFewItems { category: "gull", asked: 46, most: 45 }}"
     == "can't take 46 out of \"gull\", which has 45 at most"
@@ -507,6 +507,7 @@ test "any failure is one line, in a log too, with its name in quotes" (name: Tex
   expect_sentence(TooFewItems { category: name, asked: most_items, most: count }, names: 1)
   expect_sentence(TooManyItems {}, names: 0)
   expect_sentence(NegativeAllowance { allowance: -count - 1 }, names: 0)
+  expect_sentence(NegativeDepth { depth: -count - 1 }, names: 0)
   expect_sentence(NoLimit {}, names: 0)
   expect_sentence(DifferentTrees {}, names: 0)
 }
