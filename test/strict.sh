@@ -8,9 +8,21 @@ work=$(mktemp -d)
 trap 'rm -rf "$work"' EXIT
 stet new "$work/importer" tool empty >/dev/null
 cd "$work/importer"
-stet add "$package" field/tallies
+stet add "$package" field/tallies >"$work/log" 2>&1 || { cat "$work/log"; exit 1; }
 
 status=0
+
+if grep -E 'loop|terminate|guard|panic' "$work/log"; then
+  echo "adding the package should warn of no loop and no guard"
+  status=1
+fi
+
+for call in $(sed -n 's/^pub fn \([A-Za-z_.]*\).*/\1/p' "$package"/*.stet); do
+  if ! grep -qF ".${call#*.}(" "$package/test/strict/every_call.stet"; then
+    echo "every_call.stet doesn't call $call"
+    status=1
+  fi
+done
 
 # Releases the program in test/strict/$1.stet under the line $2, and expects it to print $3.
 release() {
@@ -28,6 +40,13 @@ release() {
 
 for line in "must terminate" "must not panic"; do
   release most_ducks "$line" 1
+  release every_call "$line" '3 false bird
+3 2 1
+3 to 4
+1 duck, 2 "teal, common", and up to 1 more
+true true true
+3 duck, and up to 1 more
+the depth is -1, which is negative'
 done
 
 exit $status
