@@ -281,10 +281,13 @@ pub fn Tally.at_most(self, category: Str) -> Count fails UnknownCategory | NoLim
   proof room_is_a_limit(@tree.parents(), @counts, @allowance, at, limit)
   proof room_can_be_filled(@tree.parents(), @counts, @allowance, at, limit - 1)
   proof room_is_in_range(@tree.parents(), @counts, at)
-  while at > 0 {
-    decreases at
-    invariant at < @tree.size() and most + count_above(@tree.parents(), @counts, at) == room
 
+  // This takes one step for each level. It's a `for` so that an importer can see that it ends.
+  for steps_left in reverse 0..@tree.size() {
+    invariant at < @tree.size() and at <= steps_left
+    invariant most + count_above(@tree.parents(), @counts, at) == room
+
+    if at == 0 { break }
     at = @tree.parents()[at]
     proof room_is_in_range(@tree.parents(), @counts, at)
     most += @counts[at]

@@ -82,6 +82,16 @@ fn take_out(detailed: Tally, broad: Tally) {
   panic("too many items were taken out")
 }
 
+// No category is more than two levels down, so work by the tree's size for each wouldn't finish.
+fn find_each_most() {
+  links: List<(Text, Text)> =
+    List.filled_by(size, n => ("{n}", if n < 2 { "root" } else { "{n % 2}" }))
+  seen = Tally.new(Tree.new("root", links), [("root", 1), ("1", 2)])
+  for n in 0..size {
+    check(seen.at_most("{n}") == 1 + 2 * (n % 2), "at_most, for each category")
+  }
+}
+
 // The links form one ring, which never leads to the root.
 fn refuse_cycle() {
   links: List<(Text, Text)> = List.filled_by(size, n => ("{n}", "{(n + 1) % size}"))
@@ -109,6 +119,7 @@ fn main() {
   run("wide", _ => 0)
   run("deep", n => n - 1)
   run("bushy", n => n / 2)
+  find_each_most()
   refuse_cycle()
   print_odd_names()
 }
