@@ -23,6 +23,7 @@ A tally's *allowance* is the most items that it may have missed, or no limit. It
 15. A number to take out is refused as too large exactly when the category couldn't have had that many.
 16. Whichever of the category's real items left, those that stayed satisfy the new tally. So it makes no item more specific than the evidence allows. It also keeps all the detail that's still certain.
 17. Every tally prints on one line, with no control character, and two tallies on one tree print alike only if they're equal.
+18. A program with `must terminate` or `must not panic` can be released whichever calls it makes, and adding the package warns of no loop.
 
 ## Other rules
 - A category's subcategories need not cover it. So a duck stays a duck even if mallard is the only duck in the tree.

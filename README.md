@@ -91,6 +91,9 @@ A tally prints on one line too. A name is put in double quotes if it's empty, or
 
 Tallies share their tree, and each takes 16 bytes for every category in it. Making, combining or comparing tallies, or taking items out, takes time in proportion to the size of the tree, however large the numbers are. Adding two over a million categories takes about 20 ms. `at_most` takes time in proportion to its category's depth.
 
+## Strict programs
+A program with `must terminate`, `must not panic` or both can be released whichever calls it makes, and `stet add` warns of no loop.
+
 ## What's proved
 - **A tree** has the root and the links that it was given, and no others, and `categories`, `has` and `parent` report them. Links are only refused for a fault that they really have, at the category that's named.
 - **The outline** that `categories` returns has each name once, depth first, with siblings in the order of their bytes.
@@ -120,9 +123,8 @@ The proofs say nothing about time, running out of memory, or more categories tha
 - How a tally or a failure prints. That includes that a tally is one line with no control character, and that two on one tree only print alike if they're equal.
 - That of several faults in some entries, or several unknown names, the first is reported.
 - That tallies with different allowances aren't equal.
+- That a separate program with `must terminate` or `must not panic` is released.
+- That `at_most` takes time by its category's depth, and not by the tree's size.
 - That a million categories take neither quadratic time nor too much stack, even with the largest allowance, or the largest number to take out.
 
 The tests also compare the package with a model that tries every pairing of items, with and without allowances, and every way that some could leave. It shares no definitions with the claims, so it checks those too.
-
-## Strict programs
-To prove that your own code can't panic, put `claim never panics` on the function that uses tallies. With a `must not panic` line in your program, Stet reports this package's guards as unproved. In the same way, use `claim terminates` and not a `must terminate` line. `stet add` warns of one loop, in `at_most`, which is proved here to end.

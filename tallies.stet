@@ -40,6 +40,10 @@ pub type Count = Int where it >= 0
 // The depths that `coarsen_to_depth` accepts, for a caller who wants to check one beforehand.
 pub type Depth = Int where it >= 0
 
+// Stet refuses an importer with `must not panic` if a `proved require` here calls ordinary code,
+// even `Int.max_value()` or `tree.size()`. So those use this, and a size goes in a plain `require`.
+const largest_int = Int.max_value()
+
 // The most items that a tally may have missed, which may be in any category. The number is a plain
 // Int so that a negative one can be refused by a failure. No tally ever has one.
 pub type Allowance = up_to(Int) | no_limit
@@ -60,7 +64,7 @@ fn Allowance.fits_with(self, total: Count) -> Bool {
 
 // The most items that there can be where this many were recorded, or none if there's no limit.
 fn Allowance.on_top_of(self, recorded: Count) -> Count? {
-  proved require if self is :up_to(missed) { 0 <= missed <= Int.max_value() - recorded }
+  proved require if self is :up_to(missed) { 0 <= missed <= largest_int - recorded }
 
   if self is :up_to(missed) { recorded + missed } else { none }
 }
@@ -166,8 +170,9 @@ pub fn Tally.new(tree: Tree, entries: [(Text, Int)]) -> Tally
 }
 
 fn Tally.of_counts(tree: Tree, take counts: List<Count>, allowance: Allowance) -> Tally {
-  proved require counts.size == tree.size() and counts.sum() <= Int.max_value()
-  proved require if allowance is :up_to(missed) { 0 <= missed <= Int.max_value() - counts.sum() }
+  require counts.size == tree.size()
+  proved require counts.sum() <= largest_int
+  proved require if allowance is :up_to(missed) { 0 <= missed <= largest_int - counts.sum() }
   claim identical(result.tree, tree) and result.counts == old counts
   claim result.allowance == allowance
 
@@ -463,7 +468,7 @@ pub fn Tally.without(self, category: Str, count: Int) -> Tally
 // The items that leave `outer` may all be from any one of its subcategories. So this moves that
 // many from each to its parent, or all that it has. They gather in `outer`, and none leaves yet.
 fn Tally.counts_in_doubt(self, outer: Size, leaving: Count) -> List<Count> {
-  proved require outer < @tree.size()
+  require outer < @tree.size()
   claim result.size == @tree.size() and result.sum() == @total()
   claim result[outer] >= min(@totals[outer], leaving)
   claim every at in 0..@tree.size() {
@@ -625,7 +630,7 @@ pub fn Tally.coarsen_to_depth(self, depth: Int) -> Tally fails NegativeDepth {
 }
 
 fn Tally.keeping(self, is_kept: [Bool]) -> Tally {
-  proved require is_kept.size == @tree.size()
+  require is_kept.size == @tree.size()
   claim identical(result.tree, @tree)
   claim @is_version_of(result) and result.total() == @total()
   claim result.allowance == @allowance

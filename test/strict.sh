@@ -38,7 +38,8 @@ release() {
   fi
 }
 
-for line in "must terminate" "must not panic"; do
+for line in "must terminate" "must not panic" "must terminate
+must not panic"; do
   release most_ducks "$line" 1
   release every_call "$line" '3 false bird
 3 2 1
