@@ -21,7 +21,7 @@ A tally's *allowance* is the most items that it may have missed, or no limit. It
 13. Where every allowance is 0, no item is ever taken to have been missed: results have an allowance of 0, and tallies with different totals neither merge nor refine each other.
 14. Taking items out removes exactly that many: the ceiling falls by the number, and a tally with no limit still has none. Other branches keep their counts.
 15. A number to take out is refused as too large exactly when the category couldn't have had that many.
-16. Whichever of the category's real items left, those that stayed satisfy the new tally. So it makes no item more specific than the evidence allows. It also keeps all the detail that's still certain.
+16. Whichever of the category's real items left, those that stayed satisfy the new tally. So it makes no item more specific than the evidence allows. Each category's least is the fewest that could have stayed.
 17. Every tally prints on one line, with no control character, and two tallies on one tree print alike only if they're equal.
 18. A program with `must terminate` or `must not panic` can be released whichever calls it makes, and adding the package warns of no loop.
 
@@ -35,6 +35,7 @@ A tally's *allowance* is the most items that it may have missed, or no limit. It
 - If several categories can't fit, a conflict names the last of them in the outline, so none of the others is inside it.
 - Items that are taken out come from the category, then from the counts of the broader ones, nearest first, and then from the allowance.
 - Those that left may have been in any subcategory, so the recorded items in each one fall by the whole number, or to 0. Items that are no longer certain to be there are kept under a broader name. So "3 mallard, 3 teal" less 2 duck is "2 duck, 1 mallard, 1 teal", and "2 duck, 1 mallard" less 1 duck is "2 duck". The ticket doesn't say which subcategories lose items, so this comes from rule 16.
+- Taking items out of a broad category may forget what was ruled out, since a tally can't say "a mallard or a gull". So a category's most can be more than could have stayed.
 - Taking items out reports an unknown name first, even for 0 items, then a negative number, and then one that's too large.
 - Every tally counts as a more detailed version of itself.
 - A failure shows a name in quotes, with any quote, backslash or control character escaped, and cuts it off after 1,000 bytes. The failure's field has the exact name.

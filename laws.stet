@@ -91,8 +91,8 @@ pub proof fn items_that_stay_satisfy_the_rest(
   }
 }
 
-// No detail is lost that's still certain: in any category, what's recorded could be all that
-// stayed.
+// In any category, what's recorded could be all that stayed. With the rule above, each category's
+// least is the fewest that could have stayed.
 pub proof fn the_rest_keeps_what_is_certain(tally: Tally, name: Str, count: Int, at: Int) {
   require 0 <= at < tally.tree.size(), Int.min_value() <= count <= Int.max_value()
   claim if tally.without(name, count) returns rest {

@@ -428,6 +428,13 @@ test "the items that left may have been in any subcategory" {
   expect "{flock().without("bird", 35)}" == "35 bird, 15 duck, 8 gull, and up to 2 more"
 }
 
+test "taking items out of a broad category may forget what was ruled out" {
+  seen = tally([("mallard", 10), ("gull", 10)])
+  rest = seen.without("bird", 4)
+  expect "{rest}" == "4 bird, 6 mallard, 6 gull"
+  expect seen.at_most("teal") == 0 and rest.at_most("teal") == 4
+}
+
 fn expect_too_few(seen: Tally, category: Str, asked: Count, most: Count) {
   expect seen.without(category, asked) fails TooFewItems(found)
     and found == TooFewItems { category, asked, most }
