@@ -91,6 +91,33 @@ A tally prints on one line too. A name is put in double quotes if it's empty, or
 
 Tallies share their tree, and each takes 16 bytes for every category in it. Making, combining or comparing tallies, or taking items out, takes time in proportion to the size of the tree, however large the numbers are. Adding two over a million categories takes about 20 ms. `at_most` takes time in proportion to its category's depth.
 
+## Many checklists on a large tree
+A tally costs as much for 30 entries as for a full tree. On 17,000 categories, keeping 5,000 such checklists as tallies takes 1.3 GB. Making and pooling 100,000 takes 12 s, where one tally of all their entries takes 0.12 s. So keep each checklist as its entries and its allowance, and make one tally of them when you need it.
+
+Entries carry no allowance, so add the allowances up yourself, and give the sum to `with_allowance`. If any checklist has no limit, the sum has none. Refuse a negative allowance first, since the sum could hide it.
+
+```stet
+import field/tallies { Allowance, NegativeAllowance, Tally, TooManyItems, Tree }
+
+data Checklist { entries: List<(Text, Int)>, allowance: Allowance }
+
+fn pool(birds: Tree, checklists: [Checklist]) -> Tally {
+  var entries = List<(Text, Int)>(), allowance: Allowance = :up_to(0)
+  for checklist in checklists {
+    entries.extend(checklist.entries)
+    allowance = match (allowance, checklist.allowance) {
+      (_, :up_to(missed)) if missed < 0 => fail NegativeAllowance { allowance: missed }
+      (:up_to(sum), :up_to(missed)) => :up_to(sum.checked_add(missed) else fail TooManyItems {})
+      else => :no_limit
+    }
+  }
+
+  Tally.new(birds, entries).with_allowance(allowance)
+}
+```
+
+That gives the same tally as pooling with `add`, so it's for checklists of different items. Two that describe the same items still need a tally each, and `reconcile`. Then pool the merged tally's entries and allowance in their place.
+
 ## Strict programs
 A program with `must terminate`, `must not panic` or both can be released whichever calls it makes, and `stet add` warns of no loop.
 
@@ -123,6 +150,7 @@ The proofs say nothing about time, running out of memory, or more categories tha
 - How a tally or a failure prints. That includes that a tally is one line with no control character, and that two on one tree only print alike if they're equal.
 - That of several faults in some entries, or several unknown names, the first is reported.
 - That tallies with different allowances aren't equal.
+- That the `pool` above gives the same tally as `add`.
 - That a separate program with `must terminate` or `must not panic` is released.
 - That `at_most` takes time by its category's depth, and not by the tree's size.
 - That a million categories take neither quadratic time nor too much stack, even with the largest allowance, or the largest number to take out.

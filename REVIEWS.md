@@ -1,4 +1,5 @@
 # Reviews
+The owner has since decided all five points below. NOTES.md and README.md say what holds today.
 
 ## 2027-01-08, second review, at 9397b19
 **No bug found.** This one looked where the review below didn't, again from programs that import the package.
