@@ -124,8 +124,6 @@ pub proof fn taking_out_0_changes_nothing(tally: Tally, name: Str) {
   claim tally.without(name, 0) returns rest and rest == tally
 
   (parents, from) = (tally.tree.parents(), tally.tree.number(name))
-  totals_decide(parents, tally.counts, tally.counts, tally.allowance)
-  items_that_stay_satisfy_the_rest(tally, name, 0, tally.counts, tally.counts)
   if tally.without(name, 0) returns rest {
     prove every at in 0..parents.size {
       total_in(parents, rest.counts, at) == total_in(parents, tally.counts, at)
