@@ -92,7 +92,7 @@ A tally prints on one line too. A name is put in double quotes if it's empty, or
 Tallies share their tree, and each takes 16 bytes for every category in it. Making, combining or comparing tallies, or taking items out, takes time in proportion to the size of the tree, however large the numbers are. Adding two over a million categories takes about 20 ms. `at_most` takes time in proportion to its category's depth.
 
 ## Many checklists on a large tree
-A tally costs as much for 30 entries as for a full tree. On 17,000 categories, keeping 5,000 such checklists as tallies takes 1.3 GB. Making and pooling 100,000 takes 12 s, where one tally of all their entries takes 0.12 s. So keep each checklist as its entries and its allowance, and make one tally of them when you need it.
+A tally's cost goes by the size of its tree, however few entries it has. On 17,000 categories, keeping 5,000 checklists of 30 entries as tallies takes 1.3 GB. Making and pooling 100,000 takes 12 s, where one tally of all their entries takes 0.12 s. So keep each checklist as its entries and its allowance, and make one tally of them when you need it.
 
 Entries carry no allowance, so add the allowances up yourself, and give the sum to `with_allowance`. If any checklist has no limit, the sum has none. Refuse a negative allowance first, since the sum could hide it.
 
