@@ -10,6 +10,8 @@ fn birds() -> Tree {
   }
 }
 
+fn only_ducks() -> Tree { Tree.new("bird", [("duck", "bird")]) }
+
 fn tally(entries: [(Text, Int)]) -> Tally { Tally.new(birds(), entries) }
 
 fn field_count() -> Tally { tally([("duck", 4), ("mallard", 2), ("bird", 3)]) }
@@ -103,6 +105,15 @@ test "tallies on different trees aren't added" {
   expect first.add(second) fails DifferentTrees {}
 }
 
+test "different trees are reported before a sum that's too large" {
+  ducks = Tally.new(only_ducks(), [("duck", most_items)])
+  expect field_count().add(ducks) fails DifferentTrees {}
+}
+
+test "tallies on different trees aren't equal" {
+  expect Tally.new(only_ducks(), [("duck", 1)]) != tally([("duck", 1)])
+}
+
 test "coarsening moves each item to the nearest category that's kept" {
   seen = tally([("duck", 4), ("mallard", 2), ("teal", 1), ("kittiwake", 5)])
   expect "{seen.coarsen(["duck", "teal"])}" == "5 bird, 6 duck, 1 teal"
@@ -110,6 +121,10 @@ test "coarsening moves each item to the nearest category that's kept" {
   expect "{seen.coarsen([])}" == "12 bird"
   expect seen.coarsen(birds().categories()) == seen
   expect seen.coarsen(["duck", "owl"]) fails UnknownCategory { name: "owl" }
+}
+
+test "the root and a repeat may be among the categories to keep" {
+  expect "{field_count().coarsen(["duck", "bird", "duck"])}" == "3 bird, 6 duck"
 }
 
 test "coarsening to a depth leaves broader items where they are" {
@@ -121,6 +136,12 @@ test "coarsening to a depth leaves broader items where they are" {
 test "a negative depth is refused, and the caller goes on" {
   depth = each(-1, Int.min_value())
   expect field_count().coarsen_to_depth(depth) fails NegativeDepth(found) and found.depth == depth
+}
+
+test "a caller can check a depth beforehand" {
+  expect Depth.of(-1) is none
+  expect Depth.of(1) is some(depth)
+    and "{field_count().coarsen_to_depth(depth)}" == "3 bird, 6 duck"
 }
 
 test "a depth can be as large as any Int, as a caller who wants no limit would pass" {
@@ -390,6 +411,16 @@ test "a merge that's too large to count is a conflict if either description has 
   })
 }
 
+test "three descriptions may be too large to count in one order, and conflict in another" {
+  (ducks, gull) = (perhaps_more([("duck", most_items)]), perhaps_more([("gull", 1)]))
+  expect ducks.reconcile(gull) fails TooManyItems {}
+  expect_conflict(gull.reconcile(tally([("bird", 1)])), ducks, Conflict {
+    category: "duck",
+    needed: most_items,
+    room: 0,
+  })
+}
+
 fn flock() -> Tally { up_to(2, [("duck", 20), ("mallard", 30), ("gull", 43)]) }
 
 test "items leave the category that they were recorded under, and the original is unchanged" {
@@ -446,6 +477,14 @@ test "more items than a category could have aren't taken out" {
   expect_too_few(tally([("duck", 5)]), "gull", asked: 1, most: 0)
 }
 
+test "later calls go by the new tally alone" {
+  seen = tally([("mallard", 1), ("gull", 1)])
+  expect_too_few(seen, "teal", asked: 1, most: 0)
+
+  rest = seen.without("bird", 1)
+  expect "{rest}" == "1 bird" and "{rest.without("teal", 1)}" == "nothing"
+}
+
 test "a tally with no limit always has enough, and still has no limit" {
   seen = perhaps_more([("duck", 2), ("gull", 1)])
   expect "{seen.without("gull", 9223372036854775807)}" == "2 duck, and perhaps more"
@@ -493,6 +532,15 @@ test "a failure is logged as a sentence" {
 test "a name can't end its quotes, start a line or move the cursor" {
   expect "{UnknownCategory { name: "owl\"\n\u{1b}[2J" }}"
     == `the tree has no category "owl\x22\x0a\x1b[2J"`
+}
+
+test "a failure cuts a name off after 1,000 bytes, but its field has all of it" {
+  (longest, too_long) = ("a".repeat(1000), "a".repeat(1001))
+  expect field_count().count(longest) fails UnknownCategory(whole)
+    and "{whole}" == "the tree has no category \"{longest}\""
+  expect field_count().count(too_long) fails UnknownCategory(cut)
+    and "{cut}" == "the tree has no category \"{longest}...\""
+    and cut.name == too_long
 }
 
 fn expect_sentence<Failure: Shown>(failure: Failure, names: Int) {

@@ -1,5 +1,5 @@
 // Tests how a tally prints, whatever its names are.
-import tallies { Allowance, Tally, Tree, UnknownCategory }
+import tallies { Allowance, Tally, TooFewItems, Tree, UnknownCategory }
 
 // Each name is a category directly under the root.
 fn tally(entries: [(Text, Int)]) -> Tally {
@@ -35,6 +35,15 @@ test "a long name is never cut off" {
   expect "{one(start + end)}" == "1 \"{start}{end}\""
   expect "{one(start)}" == "1 {start}"
   expect "{one("\n".repeat(2000))}" == "1 \"{`\x0a`.repeat(2000)}\""
+}
+
+test "odd names are quoted in what's left when items leave, and in a refusal" {
+  tree = Tree.new("Birds, all", [("Gull, Herring", "Birds, all"), ("duck", "Birds, all")])
+  seen = Tally.new(tree, [("Gull, Herring", 3), ("duck", 2)]).with_allowance(:up_to(1))
+  expect "{seen.without("Birds, all", 1)}"
+    == `1 "Birds, all", 2 "Gull, Herring", 1 duck, and up to 1 more`
+  expect seen.without("Gull, Herring", 5) fails TooFewItems(refusal)
+    and "{refusal}" == `can't take 5 out of "Gull, Herring", which has 4 at most`
 }
 
 // Undoes the escapes between a name's quotes. `\xhh` is a byte, and `\x{hh}` is the character that
