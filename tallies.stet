@@ -2,7 +2,7 @@
 
 pub module
 
-part laws, proofs/reconciling
+part laws, printing, proofs/reconciling
 
 // No count, however large, may crash the program that imports this, and no links may hang it.
 must not panic
@@ -29,7 +29,8 @@ import ./proofs/totals {
   children_fit, children_total, only_its_total_falls, root_total_is_sum, total_is_in_range,
   total_splits, totals_add_up, totals_fix_counts,
 }
-import ./tree as trees { quoted }
+import ./quoting { printed_name, quoted }
+import ./tree as trees
 
 pub type Tree = trees.Tree
 pub type TreeError = trees.TreeError
@@ -83,34 +84,6 @@ pub type Tally {
   claim if @allowance is :up_to(missed) { 0 <= missed <= Int.max_value() - @totals[0] }
 
 Tally is Equal
-
-Tally is Shown {
-  fn text(self) -> Text {
-    listed = @entries().map(((category, count)) => "{count} {printed_name(category)}").join(", ")
-    recorded: Text = if @total() == 0 { "nothing" } else { listed }
-    match @allowance {
-      :up_to(0) => recorded
-      :up_to(missed) => "{recorded}, and up to {missed} more"
-      :no_limit => "{recorded}, and perhaps more"
-    }
-  }
-}
-
-// A name as a tally prints it. It's only left bare if it can't be mistaken for anything else.
-fn printed_name(name: Str) -> Text {
-  if not name.is_empty() and not name.chars.any(c => c == ',' or is_escaped(c)) { return name }
-
-  // `quoted` would cut a long name off, so it's given one character at a time.
-  var printed: Text = "\""
-  for c in name.chars {
-    if is_escaped(c) { printed.add(quoted("{c}").trim_chars("\"")) } else { printed.push_char(c) }
-  }
-
-  printed + "\""
-}
-
-// Whether a failure escapes this character in a name.
-fn is_escaped(c: Char) -> Bool { c is '"' | '\\' or c.is_unsafe_to_print() }
 
 pub data NegativeCount { category: Text, count: Int }
 

@@ -31,7 +31,6 @@ test "entries add up, and are listed in the tree's order without the zeros" {
   seen = tally([("gull", 1), ("teal", 0), ("duck", 2), ("gull", 4)])
   expect seen.entries() == [("duck", 2), ("gull", 5)]
   expect tally(seen.entries()) == seen
-  expect "{seen}" == "2 duck, 5 gull" and "{tally([])}" == "nothing"
 }
 
 test "names that differ only in case are counted apart" {
@@ -252,14 +251,6 @@ test "an allowance is 0 at first, and a new one replaces the old" {
   expect ana().with_allowance(:up_to(2)).allowance == :up_to(2)
   expect ana().with_allowance(:no_limit).allowance == :no_limit
   expect ana().with_allowance(:no_limit).with_allowance(:up_to(5)) == ana()
-}
-
-test "a tally prints its allowance, unless that's 0" {
-  expect "{ana()}" == "50 duck, 40 gull, and up to 5 more"
-  expect "{perhaps_more([("teal", 1)])}" == "1 teal, and perhaps more"
-  expect "{up_to(0, [("teal", 1)])}" == "1 teal"
-  expect "{up_to(3, [])}" == "nothing, and up to 3 more"
-  expect "{perhaps_more([])}" == "nothing, and perhaps more"
 }
 
 test "equal tallies have equal allowances" {

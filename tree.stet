@@ -4,6 +4,7 @@ import ./meaning {
   Chain, depth_of, goes_before, has_link, is_in_cycle, is_inside, is_outline, is_tree,
 }
 import ./proofs/outline { outlines_agree }
+import ./quoting { quoted }
 
 // Category 0 is the root, and every other category comes after its parent. So a forward loop meets
 // parents first, a backward loop meets children first, and nothing has to recurse.
@@ -19,10 +20,6 @@ type Layout { names: List<Text>, numbers: Map<Text, Size>, parents: List<Size> }
   claim every name, number in @numbers { @names.get(number) == name }
 
 Layout is Equal
-
-// A name as a failure shows it. A LogLine always quotes and escapes the text that begins it, but
-// would leave a plain word bare in the middle of a sentence.
-internal fn quoted(name: Str) -> LogLine { "{name}" }
 
 // Why some links don't make a tree. Each case holds the name of the category that's at fault.
 pub type TreeError = root_has_parent(Text) | two_parents(Text) | unknown_parent(Text) | cycle(Text)
