@@ -2,7 +2,7 @@
 
 pub module
 
-part laws, printing, proofs/reconciling
+part allowance, laws, printing, proofs/reconciling
 
 // No count, however large, may crash the program that imports this, and no links may hang it.
 must not panic
@@ -44,31 +44,6 @@ pub type Depth = Int where it >= 0
 // Stet refuses an importer with `must not panic` if a `proved require` here calls ordinary code,
 // even `Int.max_value()` or `tree.size()`. So those use this, and a size goes in a plain `require`.
 const largest_int = Int.max_value()
-
-// The most items that a tally may have missed, which may be in any category. The number is a plain
-// Int so that a negative one can be refused by a failure. No tally ever has one.
-pub type Allowance = up_to(Int) | no_limit
-
-// Returns none if the sum is a number that doesn't fit in an Int.
-fn Allowance.checked_add(self, other: Allowance) -> Allowance? {
-  if self is :up_to(own) and other is :up_to(others) {
-    :up_to(try own.checked_add(others))
-  } else {
-    :no_limit
-  }
-}
-
-// Whether this many recorded items, and a numbered allowance on top of them, fit in an Int.
-fn Allowance.fits_with(self, total: Count) -> Bool {
-  if self is :up_to(missed) { missed <= Int.max_value() - total } else { true }
-}
-
-// The most items that there can be where this many were recorded, or none if there's no limit.
-fn Allowance.on_top_of(self, recorded: Count) -> Count? {
-  proved require if self is :up_to(missed) { 0 <= missed <= largest_int - recorded }
-
-  if self is :up_to(missed) { recorded + missed } else { none }
-}
 
 // Both lists are indexed by a category's number. `counts` has the items that are known by exactly
 // that category, and `totals` also has those in its subcategories, at any depth.
@@ -175,24 +150,6 @@ pub data NegativeAllowance { allowance: Int }
 NegativeAllowance is Shown {
   fn text(self) -> LogLine { "the allowance is {@allowance}, which is negative" }
 }
-
-// Returns a tally of the same recorded items, with this allowance in place of its own.
-pub fn Tally.with_allowance(self, allowance: Allowance) -> Tally
-    fails NegativeAllowance | TooManyItems {
-  claim (fails NegativeAllowance) == (allowance is :up_to(missed) and missed < 0)
-  claim if fails NegativeAllowance(negative) { allowance == :up_to(negative.allowance) }
-  claim (fails TooManyItems)
-    == (allowance is :up_to(missed) and @total() + missed > Int.max_value())
-  claim if succeeds {
-    identical(result.tree, @tree) and result.counts == @counts and result.allowance == allowance
-  }
-
-  if allowance is :up_to(missed) and missed < 0 { fail NegativeAllowance { allowance: missed } }
-  if not allowance.fits_with(@total()) { fail TooManyItems {} }
-  Tally { ..self, allowance }
-}
-
-spec fn Tally.has_limit(self) -> Bool { @allowance is :up_to(_) }
 
 // The number of items that were recorded, which leaves out the allowance.
 pub fn Tally.total(self) -> Count {
@@ -648,17 +605,6 @@ spec fn Tally.has_at_most(self, category: Int, limit: Int) -> Bool {
 spec fn Tally.is_version_of(self, broad: Tally) -> Bool {
   @tree == broad.tree
     and is_detail_of(@tree.parents(), @counts, @allowance, broad.counts, broad.allowance)
-}
-
-// Whether this many items are within the tally's ceiling, if it has one.
-spec fn Tally.may_total(self, total: Int) -> Bool { may_miss(@allowance, total - @total()) }
-
-// The most items that there can be in all, or none if there's no limit.
-fn Tally.ceiling(self) -> Count? { @allowance.on_top_of(@total()) }
-
-// The stricter of two limits, where none is no limit.
-fn lower_limit(a: Count?, b: Count?) -> Count? {
-  if a is some(first) and b is some(second) { min(first, second) } else { a else b }
 }
 
 // Whether this tally is a more detailed version of `broad`: all items that satisfy it also satisfy
