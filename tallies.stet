@@ -2,7 +2,7 @@
 
 pub module
 
-part allowance, laws, printing, proofs/reconciling
+part allowance, failures, laws, printing, proofs/reconciling
 
 // No count, however large, may crash the program that imports this, and no links may hang it.
 must not panic
@@ -59,22 +59,6 @@ pub type Tally {
   claim if @allowance is :up_to(missed) { 0 <= missed <= Int.max_value() - @totals[0] }
 
 Tally is Equal
-
-pub data NegativeCount { category: Text, count: Int }
-
-NegativeCount is Shown {
-  fn text(self) -> LogLine {
-    "the count for {quoted(@category)} is {@count}, which is negative"
-  }
-}
-
-// A tally's total has to fit in an Int, and so does its ceiling: the total plus a numbered
-// allowance.
-pub data TooManyItems {}
-
-TooManyItems is Shown {
-  fn text(self) -> LogLine { "a tally can't hold more than {Int.max_value()} items" }
-}
 
 // Makes a tally from (category, count) entries. Each item belongs in just one entry, for the most
 // specific category that it's known by. Entries for the same category add up. The allowance is 0.
@@ -145,12 +129,6 @@ fn Tally.of_counts(tree: Tree, take counts: List<Count>, allowance: Allowance) -
   Tally { tree, allowance, counts, totals }
 }
 
-pub data NegativeAllowance { allowance: Int }
-
-NegativeAllowance is Shown {
-  fn text(self) -> LogLine { "the allowance is {@allowance}, which is negative" }
-}
-
 // The number of items that were recorded, which leaves out the allowance.
 pub fn Tally.total(self) -> Count {
   claim result == @counts.sum()
@@ -181,15 +159,6 @@ pub fn Tally.at_least(self, category: Str) -> Count fails UnknownCategory {
   at = @tree.number(category)
   proof total_is_the_fewest(@tree.parents(), @counts, @allowance, at)
   @totals[at]
-}
-
-// A tally whose allowance has no limit could have any number of items in any category.
-pub data NoLimit {}
-
-NoLimit is Shown {
-  fn text(self) -> LogLine {
-    "the tally may have missed any number of items, so there is no most"
-  }
 }
 
 // The number of items that could be in this category. That also has those that are known only by a
@@ -264,13 +233,6 @@ pub fn Tally.entries(self) -> List<(Text, Int)> {
   entries
 }
 
-// Two tallies can only be combined or compared if their trees have the same root and links.
-pub data DifferentTrees {}
-
-DifferentTrees is Shown {
-  fn text(self) -> LogLine { "the tallies have different category trees" }
-}
-
 // Pools two tallies of different items, such as the counts from two lakes. Their allowances add up.
 pub fn Tally.add(self, other: Tally) -> Tally fails DifferentTrees | TooManyItems {
   spec pooled_allowance = if @allowance is :up_to(own) and other.allowance is :up_to(others) {
@@ -301,15 +263,6 @@ pub fn Tally.add(self, other: Tally) -> Tally fails DifferentTrees | TooManyItem
   if not allowance.fits_with(total) { fail TooManyItems {} }
   counts: List<Count> = List.filled_by(@tree.size(), at => @counts[at] + other.counts[at])
   Tally.of_counts(@tree, counts, allowance)
-}
-
-// More items were `asked` for than the `most` that the category could have, with the allowance.
-pub data TooFewItems { category: Text, asked: Count, most: Count }
-
-TooFewItems is Shown {
-  fn text(self) -> LogLine {
-    "can't take {@asked} out of {quoted(@category)}, which has {@most} at most"
-  }
 }
 
 // Returns a tally of the items that stayed when this many left. The category is what those were
@@ -533,12 +486,6 @@ pub fn Tally.coarsen(self, categories: [Text]) -> Tally fails UnknownCategory {
   @keeping(is_kept)
 }
 
-pub data NegativeDepth { depth: Int }
-
-NegativeDepth is Shown {
-  fn text(self) -> LogLine { "the depth is {@depth}, which is negative" }
-}
-
 // Keeps only the categories that are at most `depth` levels below the root.
 pub fn Tally.coarsen_to_depth(self, depth: Int) -> Tally fails NegativeDepth {
   claim succeeds == (depth >= 0)
@@ -623,19 +570,6 @@ pub fn Tally.refines(self, broad: Tally) -> Bool fails DifferentTrees {
   )
   @ceiling() == lower_limit(@ceiling(), broad.ceiling())
     and every at, total in @totals { total >= broad.totals[at] }
-}
-
-// Why two descriptions can't be of the same items. Between them they put at least `needed` items in
-// the category, but one of them has `room` for fewer there, even with its allowance. No category
-// inside it has that problem. `needed` can be as large as both totals together, so it may not fit
-// in an Int.
-pub data Conflict { category: Text, needed: i128, room: Count }
-
-Conflict is Shown {
-  fn text(self) -> LogLine {
-    name = quoted(@category)
-    "{name} can't fit: the tallies need {@needed} there, but one only has room for {@room}"
-  }
 }
 
 // Whether the conflict's numbers are true of the category with this number, and rule out a merge.
