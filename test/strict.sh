@@ -17,7 +17,8 @@ if grep -E 'loop|terminate|guard|panic' "$work/log"; then
   status=1
 fi
 
-for call in $(sed -n 's/^pub fn \([A-Za-z_.]*\).*/\1/p' "$package"/*.stet); do
+calls=$(sed -n 's/^pub fn \([A-Za-z_.]*\).*/\1/p' "$package"/*.stet "$package"/operations/*.stet)
+for call in $calls; do
   if ! grep -qF ".${call#*.}(" "$package/tests/strict/every_call.stet"; then
     echo "every_call.stet doesn't call $call"
     status=1
