@@ -3,7 +3,11 @@
 pub module
 
 part allowance, failures, laws, printing, proofs/reconciling
-part operations/reconciling, operations/taking_out
+part operations/adding
+part operations/coarsening
+part operations/reconciling
+part operations/refining
+part operations/taking_out
 
 // No count, however large, may crash the program that imports this, and no links may hang it.
 must not panic
@@ -38,9 +42,6 @@ pub type TreeError = trees.TreeError
 pub type UnknownCategory = trees.UnknownCategory
 
 pub type Count = Int where it >= 0
-
-// The depths that `coarsen_to_depth` accepts, for a caller who wants to check one beforehand.
-pub type Depth = Int where it >= 0
 
 // Stet refuses an importer with `must not panic` if a `proved require` here calls ordinary code,
 // even `Int.max_value()` or `tree.size()`. So those use this, and a size goes in a plain `require`.
@@ -234,119 +235,6 @@ pub fn Tally.entries(self) -> List<(Text, Int)> {
   entries
 }
 
-// Pools two tallies of different items, such as the counts from two lakes. Their allowances add up.
-pub fn Tally.add(self, other: Tally) -> Tally fails DifferentTrees | TooManyItems {
-  spec pooled_allowance = if @allowance is :up_to(own) and other.allowance is :up_to(others) {
-    own + others
-  } else {
-    0
-  }
-
-  claim succeeds
-    == (@tree == other.tree and @total() + other.total() + pooled_allowance <= Int.max_value())
-  claim (fails DifferentTrees) == (@tree != other.tree)
-  claim if succeeds {
-    identical(result.tree, @tree)
-      and result.total() == @total() + other.total()
-      and every at, count in result.counts { count == @counts[at] + other.counts[at] }
-  }
-
-  claim if succeeds {
-    match result.allowance {
-      :up_to(missed) => @has_limit() and other.has_limit() and missed == pooled_allowance
-      :no_limit => not @has_limit() or not other.has_limit()
-    }
-  }
-
-  if not @tree.matches(other.tree) { fail DifferentTrees {} }
-  total = @total().checked_add(other.total()) else fail TooManyItems {}
-  allowance = @allowance.checked_add(other.allowance) else fail TooManyItems {}
-  if not allowance.fits_with(total) { fail TooManyItems {} }
-  counts: List<Count> = List.filled_by(@tree.size(), at => @counts[at] + other.counts[at])
-  Tally.of_counts(@tree, counts, allowance)
-}
-
-// Keeps only these categories and the root. Each item moves to the nearest one that contains it.
-pub fn Tally.coarsen(self, categories: [Text]) -> Tally fails UnknownCategory {
-  claim succeeds == categories.all(category => @tree.has(category))
-  claim if fails UnknownCategory(unknown) {
-    categories.has(unknown.name) and not @tree.has(unknown.name)
-  }
-
-  claim if succeeds { @is_version_of(result) and result.total() == @total() }
-  claim if succeeds { result.allowance == @allowance }
-  claim if succeeds {
-    every at in 1..@tree.size() {
-      if @tree.is_among(at, categories) {
-        result.totals[at] == @totals[at]
-      } else {
-        result.counts[at] == 0
-      }
-    }
-  }
-
-  var is_kept = List.filled(@tree.size(), false)
-  for done, category in categories {
-    invariant every at, kept in is_kept { kept == @tree.is_among(at, categories[..done]) }
-
-    is_kept[@tree.number(category)] = true
-  }
-
-  @keeping(is_kept)
-}
-
-// Keeps only the categories that are at most `depth` levels below the root.
-pub fn Tally.coarsen_to_depth(self, depth: Int) -> Tally fails NegativeDepth {
-  claim succeeds == (depth >= 0)
-  claim if fails NegativeDepth(negative) { negative.depth == depth }
-  claim if succeeds { @is_version_of(result) and result.total() == @total() }
-  claim if succeeds { result.allowance == @allowance }
-  claim if succeeds {
-    every at in 1..@tree.size() {
-      if depth_of(@tree.parents(), at) <= depth {
-        result.totals[at] == @totals[at]
-      } else {
-        result.counts[at] == 0
-      }
-    }
-  }
-
-  if depth < 0 { fail NegativeDepth { depth } }
-  @keeping(@tree.depths().map(each => each <= depth))
-}
-
-fn Tally.keeping(self, is_kept: [Bool]) -> Tally {
-  require is_kept.size == @tree.size()
-  claim identical(result.tree, @tree)
-  claim @is_version_of(result) and result.total() == @total()
-  claim result.allowance == @allowance
-  claim every at in 1..@tree.size() {
-    if is_kept[at] { result.totals[at] == @totals[at] } else { result.counts[at] == 0 }
-  }
-
-  parents = @tree.parents()
-  var counts = copy @counts
-  for category in reverse 1..parents.size {
-    invariant counts.size == parents.size and counts.sum() == @total()
-    invariant covers(parents, @counts, counts)
-    invariant every at in 0..parents.size {
-      if is_kept[at] { total_in(parents, counts, at) == @totals[at] }
-    }
-
-    invariant every at in category..parents.size { is_kept[at] or counts[at] == 0 }
-
-    if not is_kept[category] {
-      spec before = counts
-      counts[parents[category]] += counts[category]
-      counts[category] = 0
-      proof only_its_total_falls(parents, before, counts, category)
-    }
-  }
-
-  proof totals_and_ceilings_decide(parents, @counts, @allowance, counts, @allowance)
-  Tally.of_counts(@tree, counts, @allowance)
-}
-
 // Whether these real items satisfy the tally.
 spec fn Tally.allows(self, real: [Int]) -> Bool {
   satisfies(@tree.parents(), real, @counts, @allowance)
@@ -361,22 +249,4 @@ spec fn Tally.has_at_most(self, category: Int, limit: Int) -> Bool {
 spec fn Tally.is_version_of(self, broad: Tally) -> Bool {
   @tree == broad.tree
     and is_detail_of(@tree.parents(), @counts, @allowance, broad.counts, broad.allowance)
-}
-
-// Whether this tally is a more detailed version of `broad`: all items that satisfy it also satisfy
-// `broad`. Every tally refines itself.
-pub fn Tally.refines(self, broad: Tally) -> Bool fails DifferentTrees {
-  claim succeeds == (@tree == broad.tree)
-  claim if succeeds { result == @is_version_of(broad) }
-
-  if not @tree.matches(broad.tree) { fail DifferentTrees {} }
-  proof totals_and_ceilings_decide(
-    @tree.parents(),
-    @counts,
-    @allowance,
-    broad.counts,
-    broad.allowance,
-  )
-  @ceiling() == lower_limit(@ceiling(), broad.ceiling())
-    and every at, total in @totals { total >= broad.totals[at] }
 }
