@@ -1,3 +1,7 @@
+// Tests making and reading a tally. The tests of each part of tallies.stet share these helpers.
+
+const most_items = Int.max_value()
+
 fn birds() -> Tree {
   Tree.new("bird", [
     ("duck", "bird"),
@@ -14,17 +18,33 @@ fn only_ducks() -> Tree { Tree.new("bird", [("duck", "bird")]) }
 
 fn tally(entries: [(Text, Int)]) -> Tally { Tally.new(birds(), entries) }
 
+fn up_to(missed: Int, entries: [(Text, Int)]) -> Tally {
+  tally(entries).with_allowance(:up_to(missed))
+}
+
+fn perhaps_more(entries: [(Text, Int)]) -> Tally { tally(entries).with_allowance(:no_limit) }
+
 fn field_count() -> Tally { tally([("duck", 4), ("mallard", 2), ("bird", 3)]) }
 
-const most_items = Int.max_value()
+fn ana() -> Tally { up_to(5, [("duck", 50), ("gull", 40)]) }
 
-test "a tally says how many items are, must be and could be in a category" {
-  seen = field_count()
-  expect seen.total() == 9
-  expect (seen.count("duck"), seen.at_least("duck"), seen.at_most("duck")) == (4, 6, 9)
-  expect (seen.count("teal"), seen.at_least("teal"), seen.at_most("teal")) == (0, 0, 7)
-  expect (seen.count("gull"), seen.at_least("gull"), seen.at_most("gull")) == (0, 0, 3)
-  expect (seen.count("bird"), seen.at_least("bird"), seen.at_most("bird")) == (3, 9, 9)
+fn ben() -> Tally { up_to(5, [("duck", 18), ("mallard", 30), ("gull", 43)]) }
+
+// Returns tallies of one duck, on two trees that differ as little as they can.
+fn mismatched_tallies() -> (Tally, Tally) {
+  others: List<(Text, List<(Text, Text)>)> = [
+    ("bird", [("duck", "bird"), ("wigeon", "duck")]),
+    ("bird", [("duck", "bird"), ("Teal", "duck")]),
+    ("bird", [("duck", "bird"), ("teal", "bird")]),
+    ("bird", [("duck", "teal"), ("teal", "bird")]),
+    ("fowl", [("duck", "fowl"), ("teal", "duck")]),
+    ("bird", [("duck", "bird")]),
+    ("bird", [("duck", "bird"), ("teal", "duck"), ("wigeon", "duck")]),
+  ]
+
+  (root, links) = each(others)
+  first = Tree.new("bird", [("duck", "bird"), ("teal", "duck")])
+  (Tally.new(first, [("duck", 1)]), Tally.new(Tree.new(root, links), [("duck", 1)]))
 }
 
 test "entries add up, and are listed in the tree's order without the zeros" {
@@ -63,44 +83,14 @@ test "a tally holds as many items as an Int can count" {
   expect tally([("teal", most_items), ("gull", 1)]) fails TooManyItems {}
 }
 
-// Returns tallies of one duck, on two trees that differ as little as they can.
-fn mismatched_tallies() -> (Tally, Tally) {
-  others: List<(Text, List<(Text, Text)>)> = [
-    ("bird", [("duck", "bird"), ("wigeon", "duck")]),
-    ("bird", [("duck", "bird"), ("Teal", "duck")]),
-    ("bird", [("duck", "bird"), ("teal", "bird")]),
-    ("bird", [("duck", "teal"), ("teal", "bird")]),
-    ("fowl", [("duck", "fowl"), ("teal", "duck")]),
-    ("bird", [("duck", "bird")]),
-    ("bird", [("duck", "bird"), ("teal", "duck"), ("wigeon", "duck")]),
-  ]
-
-  (root, links) = each(others)
-  first = Tree.new("bird", [("duck", "bird"), ("teal", "duck")])
-  (Tally.new(first, [("duck", 1)]), Tally.new(Tree.new(root, links), [("duck", 1)]))
+test "a tally says how many items are, must be and could be in a category" {
+  seen = field_count()
+  expect seen.total() == 9
+  expect (seen.count("duck"), seen.at_least("duck"), seen.at_most("duck")) == (4, 6, 9)
+  expect (seen.count("teal"), seen.at_least("teal"), seen.at_most("teal")) == (0, 0, 7)
+  expect (seen.count("gull"), seen.at_least("gull"), seen.at_most("gull")) == (0, 0, 3)
+  expect (seen.count("bird"), seen.at_least("bird"), seen.at_most("bird")) == (3, 9, 9)
 }
-
-test "tallies are combined if their trees have the same links, in any order" {
-  first = Tree.new("bird", [("duck", "bird"), ("Duck", "bird")])
-  second = Tree.new("bird", [("Duck", "bird"), ("duck", "bird"), ("Duck", "bird")])
-  (duck, bird) = (Tally.new(first, [("duck", 1)]), Tally.new(second, [("bird", 1)]))
-  expect "{bird.add(duck)}" == "1 bird, 1 duck"
-  expect duck.refines(bird) and bird.reconcile(duck) == duck
-}
-
-test "tallies on different trees aren't equal" {
-  expect Tally.new(only_ducks(), [("duck", 1)]) != tally([("duck", 1)])
-}
-
-fn up_to(missed: Int, entries: [(Text, Int)]) -> Tally {
-  tally(entries).with_allowance(:up_to(missed))
-}
-
-fn perhaps_more(entries: [(Text, Int)]) -> Tally { tally(entries).with_allowance(:no_limit) }
-
-fn ana() -> Tally { up_to(5, [("duck", 50), ("gull", 40)]) }
-
-fn ben() -> Tally { up_to(5, [("duck", 18), ("mallard", 30), ("gull", 43)]) }
 
 test "an allowance raises the most that a category could have, and no other reading" {
   seen = ana()
@@ -115,4 +105,16 @@ test "with no limit there is no most, but an unknown name is reported first" {
   expect seen.at_least("duck") == 1
   expect seen.at_most(each("bird", "teal", "gull")) fails NoLimit {}
   expect seen.at_most("owl") fails UnknownCategory { name: "owl" }
+}
+
+test "tallies are combined if their trees have the same links, in any order" {
+  first = Tree.new("bird", [("duck", "bird"), ("Duck", "bird")])
+  second = Tree.new("bird", [("Duck", "bird"), ("duck", "bird"), ("Duck", "bird")])
+  (duck, bird) = (Tally.new(first, [("duck", 1)]), Tally.new(second, [("bird", 1)]))
+  expect "{bird.add(duck)}" == "1 bird, 1 duck"
+  expect duck.refines(bird) and bird.reconcile(duck) == duck
+}
+
+test "tallies on different trees aren't equal" {
+  expect Tally.new(only_ducks(), [("duck", 1)]) != tally([("duck", 1)])
 }
