@@ -19,16 +19,16 @@ fi
 
 calls=$(sed -n 's/^pub fn \([A-Za-z_.]*\).*/\1/p' "$package"/*.stet "$package"/operations/*.stet)
 for call in $calls; do
-  if ! grep -qF ".${call#*.}(" "$package/tests/strict/every_call.stet"; then
+  if ! grep -qF ".${call#*.}(" "$package/callers/strict/every_call.stet"; then
     echo "every_call.stet doesn't call $call"
     status=1
   fi
 done
 
-# Releases the program in tests/strict/$1.stet under the line $2, and expects it to print $3.
+# Releases the program in callers/strict/$1.stet under the line $2, and expects it to print $3.
 release() {
   echo "$2" >src/main.stet
-  sed 's|^import tallies|import field/tallies|' "$package/tests/strict/$1.stet" >>src/main.stet
+  sed 's|^import tallies|import field/tallies|' "$package/callers/strict/$1.stet" >>src/main.stet
   if ! stet release >"$work/log" 2>&1; then
     echo "$1 isn't released under \`$2\`:"
     cat "$work/log"
