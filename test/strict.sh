@@ -48,6 +48,7 @@ must not panic"; do
 1 duck, 2 "teal, common", and up to 1 more
 true true true
 3 duck, and up to 1 more
+3 bird, and up to 1 more
 the depth is -1, which is negative'
 done
 

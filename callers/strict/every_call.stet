@@ -1,6 +1,6 @@
 // A program that test/strict.sh releases. It makes every call, and prints what any of them returns
 // or fails with, since a release only checks the code that its program reaches.
-import tallies { Tally, Tree }
+import tallies { Depth, Tally, Tree }
 
 fn make_every_call() {
   birds = Tree.new("bird", [("duck", "bird"), ("teal, common", "duck")])
@@ -15,6 +15,7 @@ fn make_every_call() {
   Console.print("{merged}")
   Console.print("{merged.refines(rest)} {merged == seen} {merged.tree == birds}")
   Console.print("{merged.coarsen(["duck"])}")
+  if Depth.of(0) is some(depth) { Console.print("{merged.coarsen_to_depth(depth)}") }
   Console.print("{merged.coarsen_to_depth(-1)}")
 }
 
