@@ -36,7 +36,6 @@ fn run(shape: Str, parent_of: fn(Int) -> Int) {
   coarse = detailed.coarsen(tree.categories()[..size / 2])
   check(coarse.reconcile(detailed) == detailed, "reconcile")
   check(detailed.entries().size == size - 1, "entries")
-  Console.print("{shape}: built in {built - start}, and used in {Clock.monotonic() - built}")
   check(
     conflict_between(detailed, broad.add(broad))
       == Conflict { category: "0", needed: 2 * (size - 1), room: size - 1 },
@@ -45,6 +44,7 @@ fn run(shape: Str, parent_of: fn(Int) -> Int) {
 
   run_with_allowances(detailed, broad)
   take_out(detailed, broad)
+  Console.print("{shape}: built in {built - start}, and used in {Clock.monotonic() - built}")
 }
 
 // The allowances are as large as they can be, so work for each missed item wouldn't finish.
