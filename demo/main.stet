@@ -1,4 +1,6 @@
-// Two people count the birds on a pond, and a third counts those on a marsh.
+// Two people count the birds on a pond, and a third counts those on a marsh. A rumor conflicts with
+// one count. Then the two count a flock on the shore, where they may have missed some. A few of
+// those birds fly off, and the shore's tally is made again from the parts that would be stored.
 import tallies { Conflict, Tally, Tree }
 
 fn main() {
