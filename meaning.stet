@@ -1,14 +1,14 @@
 // The terms that the package's claims use. A category is a number, `parents` has each category's
-// parent, and a list of counts has how many items are known by exactly each category.
+// parent, and a list of counts has how many items are known by exactly each category. A term that
+// reads a tally, a tree or a failure is beside its claims, and is built from these.
 
 import ./tallies { Allowance }
 
+// Trees
+
+// Whether category 0 is the root, and each other one comes after its parent.
 pub spec fn is_tree(parents: [Int]) -> Bool {
   parents.size > 0 and every category in 1..parents.size { 0 <= parents[category] < category }
-}
-
-pub spec fn are_counts(parents: [Int], counts: [Int]) -> Bool {
-  counts.size == parents.size and every count in counts { count >= 0 }
 }
 
 // Whether `inner` is `outer`, or a subcategory of it at any depth.
@@ -20,6 +20,14 @@ pub spec fn is_inside(parents: [Int], inner: Int, outer: Int) -> Bool {
   0 < inner < parents.size
     and 0 <= parents[inner] < inner
     and is_inside(parents, parents[inner], outer)
+}
+
+// How many levels a category is below the root.
+pub spec fn depth_of(parents: [Int], category: Int) -> Int {
+  decreases category
+
+  if not (0 < category < parents.size and 0 <= parents[category] < category) { return 0 }
+  depth_of(parents, parents[category]) + 1
 }
 
 // Of two categories whose parents an outline has already listed, whether it lists `first` sooner.
@@ -58,11 +66,15 @@ pub spec fn is_in_cycle(links: [(Text, Text)], name: Str) -> Bool {
   }
 }
 
-pub spec fn depth_of(parents: [Int], category: Int) -> Int {
-  decreases category
+// Counts
 
-  if not (0 < category < parents.size and 0 <= parents[category] < category) { return 0 }
-  depth_of(parents, parents[category]) + 1
+pub spec fn are_counts(parents: [Int], counts: [Int]) -> Bool {
+  counts.size == parents.size and every count in counts { count >= 0 }
+}
+
+// How many items some (category, count) entries record under exactly this name.
+pub spec fn recorded_as(entries: [(Text, Int)], name: Str) -> Int {
+  entries.sum(entry => if entry.0 == name { entry.1 } else { 0 })
 }
 
 // How many items are in a category, including its subcategories.
@@ -73,10 +85,25 @@ pub spec fn total_in(parents: [Int], counts: [Int], category: Int) -> Int {
     + if is_inside(parents, last, category) { counts[last] } else { 0 }
 }
 
-// How many items some (category, count) entries record under exactly this name.
-pub spec fn recorded_as(entries: [(Text, Int)], name: Str) -> Int {
-  entries.sum(entry => if entry.0 == name { entry.1 } else { 0 })
+// Whether every category has at least as many items by `more` as by `fewer`.
+pub spec fn covers(parents: [Int], more: [Int], fewer: [Int]) -> Bool {
+  every at in 0..parents.size { total_in(parents, more, at) >= total_in(parents, fewer, at) }
 }
+
+// The items that are known only by a category that's broader than this one.
+pub spec fn count_above(parents: [Int], counts: [Int], category: Int) -> Int {
+  decreases category
+
+  if not (0 < category < parents.size and 0 <= parents[category] < category) { return 0 }
+  (counts.get(parents[category]) else 0) + count_above(parents, counts, parents[category])
+}
+
+// The recorded items that could be in this category.
+pub spec fn room_in(parents: [Int], counts: [Int], category: Int) -> Int {
+  total_in(parents, counts, category) + count_above(parents, counts, category)
+}
+
+// Real items, and what a tally says of them
 
 // One item, with the category that each of two descriptions gives it.
 pub spec data Item { detailed: Int, broad: Int }
@@ -115,60 +142,8 @@ pub spec fn satisfies(parents: [Int], real: [Int], recorded: [Int], allowance: A
     and may_miss(allowance, real.sum() - recorded.sum())
 }
 
-// Whether `stayed` has the real items, less exactly `leaving` of those that are in the category.
-pub spec fn stay_behind(
-  parents: [Int],
-  real: [Int],
-  category: Int,
-  leaving: Int,
-  stayed: [Int],
-) -> Bool {
-  stayed.size == real.size and stayed.sum() == real.sum() - leaving and every at, count in stayed {
-    if is_inside(parents, at, category) { 0 <= count <= real[at] } else { count == real[at] }
-  }
-}
-
-// Whether every category has at least as many items by `more` as by `fewer`.
-pub spec fn covers(parents: [Int], more: [Int], fewer: [Int]) -> Bool {
-  every at in 0..parents.size { total_in(parents, more, at) >= total_in(parents, fewer, at) }
-}
-
+// A list of counts for `every` or `any` to range over.
 pub spec data Description { counts: List<Int> }
-
-pub spec data Departure { real: List<Int>, stayed: List<Int> }
-
-// Whether items that satisfy the tally could have exactly `kept` in `category`, once `leaving` of
-// those in `from` have left.
-pub spec fn could_keep(
-  parents: [Int],
-  counts: [Int],
-  allowance: Allowance,
-  from: Int,
-  leaving: Int,
-  category: Int,
-  kept: Int,
-) -> Bool {
-  any departure: Departure {
-    satisfies(parents, departure.real, counts, allowance)
-      and stay_behind(parents, departure.real, from, leaving, departure.stayed)
-      and total_in(parents, departure.stayed, category) == kept
-  }
-}
-
-// Whether all items that satisfy the first description satisfy the second.
-pub spec fn is_detail_of(
-  parents: [Int],
-  detailed: [Int],
-  detailed_allowance: Allowance,
-  broad: [Int],
-  broad_allowance: Allowance,
-) -> Bool {
-  every truth: Description {
-    if satisfies(parents, truth.counts, detailed, detailed_allowance) {
-      satisfies(parents, truth.counts, broad, broad_allowance)
-    }
-  }
-}
 
 // Whether at least `least` items are in the category, whatever they really are.
 pub spec fn has_at_least(
@@ -200,6 +175,21 @@ pub spec fn allows_at_most(
   }
 }
 
+// Whether all items that satisfy the first description satisfy the second.
+pub spec fn is_detail_of(
+  parents: [Int],
+  detailed: [Int],
+  detailed_allowance: Allowance,
+  broad: [Int],
+  broad_allowance: Allowance,
+) -> Bool {
+  every truth: Description {
+    if satisfies(parents, truth.counts, detailed, detailed_allowance) {
+      satisfies(parents, truth.counts, broad, broad_allowance)
+    }
+  }
+}
+
 // Whether any description that has all that `a` and `b` put in each category has at least `least`
 // items in this one. It may have any total, so there always is such a description.
 pub spec fn need_at_least(parents: [Int], a: [Int], b: [Int], category: Int, least: Int) -> Bool {
@@ -210,4 +200,74 @@ pub spec fn need_at_least(parents: [Int], a: [Int], b: [Int], category: Int, lea
       total_in(parents, both.counts, category) >= least
     }
   }
+}
+
+// Items that leave
+
+// Whether `stayed` has the real items, less exactly `leaving` of those that are in the category.
+pub spec fn stay_behind(
+  parents: [Int],
+  real: [Int],
+  category: Int,
+  leaving: Int,
+  stayed: [Int],
+) -> Bool {
+  stayed.size == real.size and stayed.sum() == real.sum() - leaving and every at, count in stayed {
+    if is_inside(parents, at, category) { 0 <= count <= real[at] } else { count == real[at] }
+  }
+}
+
+pub spec data Departure { real: List<Int>, stayed: List<Int> }
+
+// Whether items that satisfy the tally could have exactly `kept` in `category`, once `leaving` of
+// those in `from` have left.
+pub spec fn could_keep(
+  parents: [Int],
+  counts: [Int],
+  allowance: Allowance,
+  from: Int,
+  leaving: Int,
+  category: Int,
+  kept: Int,
+) -> Bool {
+  any departure: Departure {
+    satisfies(parents, departure.real, counts, allowance)
+      and stay_behind(parents, departure.real, from, leaving, departure.stayed)
+      and total_in(parents, departure.stayed, category) == kept
+  }
+}
+
+// The recorded items that a category still has once `leaving` items have left `from`. One that's
+// inside `from` may have lost them all. One that contains `from` lost them, as far as it had
+// recorded items that could be in `from`. Other branches lost none.
+pub spec fn total_after(
+  parents: [Int],
+  counts: [Int],
+  from: Int,
+  leaving: Int,
+  category: Int,
+) -> Int {
+  total = total_in(parents, counts, category)
+  if is_inside(parents, category, from) {
+    max(total - leaving, 0)
+  } else if is_inside(parents, from, category) {
+    total - min(leaving, room_in(parents, counts, from) - count_above(parents, counts, category))
+  } else {
+    total
+  }
+}
+
+// The own count of a category that isn't inside `from`, once `leaving` items have left that. One
+// that contains `from` gives up what the nearer ones lack.
+pub spec fn count_after(
+  parents: [Int],
+  counts: [Int],
+  from: Int,
+  leaving: Int,
+  category: Int,
+) -> Int {
+  own = counts.get(category) else 0
+  if not is_inside(parents, from, category) { return own }
+  nearer = room_in(parents, counts, from) - count_above(parents, counts, category) - own
+  max(own - max(leaving - nearer, 0), 0)
 }

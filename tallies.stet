@@ -14,12 +14,13 @@ must not panic
 must terminate
 
 import ./meaning {
-  Description, allows_at_most, could_keep, covers, depth_of, has_at_least, is_detail_of, is_inside,
-  is_tree, may_miss, need_at_least, recorded_as, satisfies, stay_behind, total_in,
+  Description, allows_at_most, could_keep, count_above, count_after, covers, depth_of, has_at_least,
+  is_detail_of, is_inside, is_tree, may_miss, need_at_least, recorded_as, room_in, satisfies,
+  stay_behind, total_after, total_in,
 }
 import ./proofs/leaving {
-  above_grows, broader_items_could_leave, count_after, count_is_in_total, enough_stay, has_given,
-  moving_up, recorded_items_could_leave, taking_from, total_after,
+  above_grows, broader_items_could_leave, count_is_in_total, enough_stay, has_given, moving_up,
+  recorded_items_could_leave, taking_from,
 }
 import ./proofs/merging {
   children_need, covering_meets_need, merge_covers_both, merge_has_what_is_needed, need_can_be_met,
@@ -27,8 +28,8 @@ import ./proofs/merging {
 }
 import ./proofs/pairing { totals_decide }
 import ./proofs/room {
-  count_above, detail_stays_in_room, room_can_be_filled, room_in, room_is_a_limit, room_is_in_range,
-  total_is_the_fewest, totals_and_ceilings_decide,
+  detail_stays_in_room, room_can_be_filled, room_is_a_limit, room_is_in_range, total_is_the_fewest,
+  totals_and_ceilings_decide,
 }
 import ./proofs/totals {
   children_fit, children_total, only_its_total_falls, root_total_is_sum, total_is_in_range,

@@ -1,43 +1,12 @@
 // Lemmas on what's left when some of a category's items leave.
 import ../meaning {
-  Departure, are_counts, could_keep, covers, is_inside, is_tree, may_miss, stay_behind, total_in,
+  Departure, are_counts, could_keep, count_above, covers, is_inside, is_tree, may_miss, stay_behind,
+  total_after, total_in,
 }
 import ../tallies { Allowance }
 import ./pairing { containers_nest, totals_decide }
-import ./room { count_above, other_branches_cover, room_in }
+import ./room { other_branches_cover }
 import ./totals { one_count_changes }
-
-// The recorded items that a category still has once `leaving` items have left `from`.
-pub spec fn total_after(
-  parents: [Int],
-  counts: [Int],
-  from: Int,
-  leaving: Int,
-  category: Int,
-) -> Int {
-  total = total_in(parents, counts, category)
-  if is_inside(parents, category, from) {
-    max(total - leaving, 0)
-  } else if is_inside(parents, from, category) {
-    total - min(leaving, room_in(parents, counts, from) - count_above(parents, counts, category))
-  } else {
-    total
-  }
-}
-
-// The own count of a category that isn't inside `from`, once `leaving` items have left that.
-pub spec fn count_after(
-  parents: [Int],
-  counts: [Int],
-  from: Int,
-  leaving: Int,
-  category: Int,
-) -> Int {
-  own = counts.get(category) else 0
-  if not is_inside(parents, from, category) { return own }
-  nearer = room_in(parents, counts, from) - count_above(parents, counts, category) - own
-  max(own - max(leaving - nearer, 0), 0)
-}
 
 // Whether a category has given up its share of the `wanted` items. They're taken nearest first from
 // a chain of categories that leads to the root, whose own counts add up to `on_hand`.

@@ -1,24 +1,11 @@
 // Lemmas on the fewest and the most items that a description lets a category have.
 import ../meaning {
-  Description, allows_at_most, are_counts, covers, has_at_least, is_detail_of, is_inside, is_tree,
-  may_miss, satisfies, total_in,
+  Description, allows_at_most, are_counts, count_above, covers, has_at_least, is_detail_of,
+  is_inside, is_tree, may_miss, room_in, satisfies, total_in,
 }
 import ../tallies { Allowance }
 import ./pairing { totals_decide }
 import ./totals { children_fit, children_total, one_count_changes, root_total_is_sum, total_splits }
-
-// The items that are known only by a category that's broader than this one.
-pub spec fn count_above(parents: [Int], counts: [Int], category: Int) -> Int {
-  decreases category
-
-  if not (0 < category < parents.size and 0 <= parents[category] < category) { return 0 }
-  (counts.get(parents[category]) else 0) + count_above(parents, counts, parents[category])
-}
-
-// The recorded items that could be in this category.
-pub spec fn room_in(parents: [Int], counts: [Int], category: Int) -> Int {
-  total_in(parents, counts, category) + count_above(parents, counts, category)
-}
 
 pub proof fn room_is_a_limit(
   parents: [Int],
