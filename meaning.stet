@@ -105,26 +105,23 @@ pub spec fn room_in(parents: [Int], counts: [Int], category: Int) -> Int {
 
 // Real items, and what a tally says of them
 
-// One item, with the category that each of two descriptions gives it.
-pub spec data Item { detailed: Int, broad: Int }
+// One item, with the category that it's really in and the one that it was recorded under.
+pub spec data Item { real: Int, recorded: Int }
 pub spec data Pairing { items: List<Item> }
 
-// Whether these are all of `broad`'s items and some of `detailed`'s, and no item's categories
-// disagree.
-pub spec fn pairs_off(parents: [Int], detailed: [Int], broad: [Int], items: [Item]) -> Bool {
+// Whether these are all of the recorded items and some of the real ones, and each is really inside
+// the category that it was recorded under.
+pub spec fn pairs_off(parents: [Int], real: [Int], recorded: [Int], items: [Item]) -> Bool {
   (every item in items {
-    0 <= item.broad
-      and item.detailed < parents.size
-      and is_inside(parents, item.detailed, item.broad)
+    0 <= item.recorded and item.real < parents.size and is_inside(parents, item.real, item.recorded)
   })
-    and (every at, count in detailed { count >= items.count(item => item.detailed == at) })
-    and (every at, count in broad { count == items.count(item => item.broad == at) })
+    and (every at, count in real { count >= items.count(item => item.real == at) })
+    and (every at, count in recorded { count == items.count(item => item.recorded == at) })
 }
 
-// Whether each of `broad`'s items can be paired with a different one of `detailed`'s, in its
-// category or inside it.
-pub spec fn can_pair(parents: [Int], detailed: [Int], broad: [Int]) -> Bool {
-  any pairing: Pairing { pairs_off(parents, detailed, broad, pairing.items) }
+// Whether each recorded item can be paired with a different real one, in its category or inside it.
+pub spec fn can_pair(parents: [Int], real: [Int], recorded: [Int]) -> Bool {
+  any pairing: Pairing { pairs_off(parents, real, recorded, pairing.items) }
 }
 
 // Whether a tally with this allowance may have missed this many items.

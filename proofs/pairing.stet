@@ -25,71 +25,71 @@ pub proof fn totals_decide(parents: [Int], real: [Int], recorded: [Int], allowan
   }
 }
 
-proof fn pairing_covers(parents: [Int], detailed: [Int], broad: [Int], items: [Item]) {
-  require detailed.size == parents.size, broad.size == parents.size
-  require pairs_off(parents, detailed, broad, items)
+proof fn pairing_covers(parents: [Int], real: [Int], recorded: [Int], items: [Item]) {
+  require real.size == parents.size, recorded.size == parents.size
+  require pairs_off(parents, real, recorded, items)
   decreases items.size
-  claim covers(parents, detailed, broad)
+  claim covers(parents, real, recorded)
 
   if items.size > 0 {
     item = items[items.size - 1]
-    other_detailed = one_fewer(detailed, item.detailed)
-    other_broad = one_fewer(broad, item.broad)
-    pairing_covers(parents, other_detailed, other_broad, items[..items.size - 1])
+    other_real = one_fewer(real, item.real)
+    other_recorded = one_fewer(recorded, item.recorded)
+    pairing_covers(parents, other_real, other_recorded, items[..items.size - 1])
     prove every at in 0..parents.size {
-      total_in(parents, detailed, at) >= total_in(parents, broad, at)
+      total_in(parents, real, at) >= total_in(parents, recorded, at)
     } by {
-      one_count_changes(parents, detailed, other_detailed, item.detailed, at)
-      one_count_changes(parents, broad, other_broad, item.broad, at)
-      containers_nest(parents, item.detailed, item.broad, at)
+      one_count_changes(parents, real, other_real, item.real, at)
+      one_count_changes(parents, recorded, other_recorded, item.recorded, at)
+      containers_nest(parents, item.real, item.recorded, at)
     }
   }
 }
 
-// Takes a broad item that has none below it, pairs it with any detailed item inside its category,
+// Takes a recorded item that has none below it, pairs it with any real item inside its category,
 // and does the same with those that are left.
-proof fn covering_pairs_off(parents: [Int], detailed: [Int], broad: [Int]) {
-  require is_tree(parents), are_counts(parents, detailed), are_counts(parents, broad)
-  require covers(parents, detailed, broad)
-  decreases broad.sum()
-  claim can_pair(parents, detailed, broad)
+proof fn covering_pairs_off(parents: [Int], real: [Int], recorded: [Int]) {
+  require is_tree(parents), are_counts(parents, real), are_counts(parents, recorded)
+  require covers(parents, real, recorded)
+  decreases recorded.sum()
+  claim can_pair(parents, real, recorded)
 
-  if broad.sum() == 0 {
+  if recorded.sum() == 0 {
     // With no items, the empty pairing will do.
-    shows(parents, detailed, broad, Pairing { items: [] })
+    shows(parents, real, recorded, Pairing { items: [] })
   } else {
-    root_total_is_sum(parents, broad)
-    last_used_decides(parents, broad, 0)
-    outer = last_used(parents, broad, 0)
-    prove last_used(parents, broad, outer) >= outer
-    inner = last_used(parents, detailed, outer)
-    other_detailed = one_fewer(detailed, inner)
-    other_broad = one_fewer(broad, outer)
+    root_total_is_sum(parents, recorded)
+    last_used_decides(parents, recorded, 0)
+    outer = last_used(parents, recorded, 0)
+    prove last_used(parents, recorded, outer) >= outer
+    inner = last_used(parents, real, outer)
+    other_real = one_fewer(real, inner)
+    other_recorded = one_fewer(recorded, outer)
     prove every at in 0..parents.size {
-      total_in(parents, other_detailed, at) >= total_in(parents, other_broad, at)
+      total_in(parents, other_real, at) >= total_in(parents, other_recorded, at)
     } by {
-      one_count_changes(parents, detailed, other_detailed, inner, at)
-      one_count_changes(parents, broad, other_broad, outer, at)
+      one_count_changes(parents, real, other_real, inner, at)
+      one_count_changes(parents, recorded, other_recorded, outer, at)
       containers_nest(parents, inner, outer, at)
-      root_holds(parents, max(last_used(parents, broad, at), 0))
+      root_holds(parents, max(last_used(parents, recorded, at), 0))
     }
 
-    covering_pairs_off(parents, other_detailed, other_broad)
+    covering_pairs_off(parents, other_real, other_recorded)
     prove every rest: Pairing {
-      if pairs_off(parents, other_detailed, other_broad, rest.items) {
-        can_pair(parents, detailed, broad)
+      if pairs_off(parents, other_real, other_recorded, rest.items) {
+        can_pair(parents, real, recorded)
       }
     } by {
-      shows(parents, detailed, broad, Pairing {
-        items: rest.items + [Item { detailed: inner, broad: outer }],
+      shows(parents, real, recorded, Pairing {
+        items: rest.items + [Item { real: inner, recorded: outer }],
       })
     }
   }
 }
 
-proof fn shows(parents: [Int], detailed: [Int], broad: [Int], pairing: Pairing) {
-  require pairs_off(parents, detailed, broad, pairing.items)
-  claim can_pair(parents, detailed, broad)
+proof fn shows(parents: [Int], real: [Int], recorded: [Int], pairing: Pairing) {
+  require pairs_off(parents, real, recorded, pairing.items)
+  claim can_pair(parents, real, recorded)
 }
 
 spec fn one_fewer(counts: [Int], at: Int) -> List<Int> {

@@ -224,46 +224,47 @@ proof fn pushing_down_fills_room(parents: [Int], counts: [Int], category: Int) {
   }
 }
 
-pub proof fn detail_stays_in_room(parents: [Int], detailed: [Int], broad: [Int], category: Int) {
-  require is_tree(parents), are_counts(parents, detailed), are_counts(parents, broad)
-  require covers(parents, detailed, broad), 0 <= category < parents.size
+pub proof fn detail_stays_in_room(parents: [Int], real: [Int], recorded: [Int], category: Int) {
+  require is_tree(parents), are_counts(parents, real), are_counts(parents, recorded)
+  require covers(parents, real, recorded), 0 <= category < parents.size
   decreases category
-  claim total_in(parents, detailed, category)
-    <= room_in(parents, broad, category) + detailed.sum() - broad.sum()
+  claim total_in(parents, real, category)
+    <= room_in(parents, recorded, category) + real.sum() - recorded.sum()
 
   if category == 0 {
     // The root has all of each description's items.
-    root_total_is_sum(parents, detailed)
-    root_total_is_sum(parents, broad)
+    root_total_is_sum(parents, real)
+    root_total_is_sum(parents, recorded)
   } else {
-    detail_stays_in_room(parents, detailed, broad, parents[category])
-    total_splits(parents, detailed, parents[category], 1)
-    total_splits(parents, broad, parents[category], 1)
-    siblings_cover(parents, detailed, broad, category, 1)
+    detail_stays_in_room(parents, real, recorded, parents[category])
+    total_splits(parents, real, parents[category], 1)
+    total_splits(parents, recorded, parents[category], 1)
+    siblings_cover(parents, real, recorded, category, 1)
   }
 }
 
-// More detail takes nothing from the branches that are inside `outer` but apart from `inner`.
+// The real items have at least what was recorded in the branches that are inside `outer` but apart
+// from `inner`.
 pub proof fn other_branches_cover(
   parents: [Int],
-  detailed: [Int],
-  broad: [Int],
+  real: [Int],
+  recorded: [Int],
   inner: Int,
   outer: Int,
 ) {
-  require is_tree(parents), are_counts(parents, detailed), are_counts(parents, broad)
-  require covers(parents, detailed, broad), 0 <= inner < parents.size
+  require is_tree(parents), are_counts(parents, real), are_counts(parents, recorded)
+  require covers(parents, real, recorded), 0 <= inner < parents.size
   decreases inner
   claim if is_inside(parents, inner, outer) {
-    total_in(parents, detailed, outer) - total_in(parents, detailed, inner)
-      >= room_in(parents, broad, outer) - room_in(parents, broad, inner)
+    total_in(parents, real, outer) - total_in(parents, real, inner)
+      >= room_in(parents, recorded, outer) - room_in(parents, recorded, inner)
   }
 
   if inner > 0 {
-    other_branches_cover(parents, detailed, broad, parents[inner], outer)
-    total_splits(parents, detailed, parents[inner], 1)
-    total_splits(parents, broad, parents[inner], 1)
-    siblings_cover(parents, detailed, broad, inner, 1)
+    other_branches_cover(parents, real, recorded, parents[inner], outer)
+    total_splits(parents, real, parents[inner], 1)
+    total_splits(parents, recorded, parents[inner], 1)
+    siblings_cover(parents, real, recorded, inner, 1)
   }
 }
 
