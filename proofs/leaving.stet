@@ -4,9 +4,10 @@ import ../meaning {
   total_after, total_in,
 }
 import ../tallies { Allowance }
-import ./pairing { containers_nest, totals_decide }
-import ./room { other_branches_cover }
-import ./totals { one_count_changes }
+import ./nesting { containers_nest }
+import ./pairing { totals_decide }
+import ./room { above_grows, other_branches_cover }
+import ./totals { empty_inside, one_count_changes, same_inside, sums_differ_inside }
 
 // Whether a category has given up its share of the `wanted` items. They're taken nearest first from
 // a chain of categories that leads to the root, whose own counts add up to `on_hand`.
@@ -40,46 +41,6 @@ pub proof fn taking_from(parents: [Int], before: [Int], after: [Int], from: Int,
 
   claim at == 0 or is_inside(parents, from, parents[at])
   claim every each in parents[at] + 1..at { not is_inside(parents, from, each) }
-}
-
-// Moving items from a category up to its parent changes no other category's total.
-pub proof fn moving_up(parents: [Int], before: [Int], after: [Int], child: Int, moved: Int) {
-  require is_tree(parents), before.size == parents.size, 0 < child < parents.size
-  require after == before
-    .with_item_at(child, before[child] - moved)
-    .with_item_at(parents[child], before[parents[child]] + moved)
-  claim every at in 0..parents.size {
-    total_in(parents, after, at)
-      == total_in(parents, before, at) - if at == child { moved } else { 0 }
-  }
-
-  between = before.with_item_at(child, before[child] - moved)
-  prove every at in 0..parents.size {
-    total_in(parents, after, at)
-      == total_in(parents, before, at) - if at == child { moved } else { 0 }
-  } by {
-    one_count_changes(parents, before, between, child, at)
-    one_count_changes(parents, between, after, parents[child], at)
-  }
-}
-
-pub proof fn count_is_in_total(parents: [Int], counts: [Int], category: Int) {
-  require every count in counts { count >= 0 }
-  require 0 <= category < counts.size
-  claim counts[category] <= total_in(parents, counts, category)
-
-  last = counts.size - 1
-  if category < last { count_is_in_total(parents, counts[..last], category) }
-}
-
-pub proof fn above_grows(parents: [Int], counts: [Int], inner: Int, outer: Int) {
-  require is_tree(parents), are_counts(parents, counts), 0 <= outer < parents.size
-  decreases inner
-  claim if inner != outer and is_inside(parents, inner, outer) {
-    count_above(parents, counts, inner) >= count_above(parents, counts, outer) + counts[outer]
-  }
-
-  if 0 < inner < parents.size { above_grows(parents, counts, parents[inner], outer) }
 }
 
 // The items that leave are lost to each category that contains `from`, and to no other branch.
@@ -251,45 +212,6 @@ pub proof fn broader_items_could_leave(
   }
 
   shows(parents, counts, allowance, from, leaving, category, Departure { real, stayed: rest })
-}
-
-proof fn same_inside(parents: [Int], a: [Int], b: [Int], outer: Int, category: Int) {
-  require a.size == b.size,
-    every at, count in a {
-      if is_inside(parents, at, outer) { count == b[at] }
-    }
-
-  decreases a.size
-  claim if is_inside(parents, category, outer) {
-    total_in(parents, a, category) == total_in(parents, b, category)
-  }
-
-  if a.size > 0 {
-    last = a.size - 1
-    same_inside(parents, a[..last], b[..last], outer, category)
-    if is_inside(parents, last, category) { containers_nest(parents, last, category, outer) }
-  }
-}
-
-proof fn empty_inside(parents: [Int], counts: [Int], outer: Int) {
-  require every count in counts { count >= 0 }
-  require total_in(parents, counts, outer) == 0
-  decreases counts.size
-  claim every at, count in counts {
-    if is_inside(parents, at, outer) { count == 0 }
-  }
-
-  if counts.size > 0 { empty_inside(parents, counts[..counts.size - 1], outer) }
-}
-
-proof fn sums_differ_inside(parents: [Int], a: [Int], b: [Int], outer: Int) {
-  require a.size == b.size, every at, count in a { is_inside(parents, at, outer) or count == b[at] }
-  decreases a.size
-  claim a.sum() - b.sum() == total_in(parents, a, outer) - total_in(parents, b, outer)
-
-  if a.size > 0 {
-    sums_differ_inside(parents, a[..a.size - 1], b[..b.size - 1], outer)
-  }
 }
 
 proof fn shows(

@@ -5,7 +5,8 @@ import ../meaning {
   total_in,
 }
 import ../tallies { Allowance }
-import ./totals { one_count_changes, root_holds, root_total_is_sum, total_is_in_range }
+import ./nesting { containers_nest, root_holds }
+import ./totals { one_count_changes, root_total_is_sum }
 
 pub proof fn totals_decide(parents: [Int], real: [Int], recorded: [Int], allowance: Allowance) {
   require is_tree(parents), are_counts(parents, recorded)
@@ -119,15 +120,4 @@ proof fn last_used_decides(parents: [Int], counts: [Int], category: Int) {
   if counts.size > 0 {
     last_used_decides(parents, counts[..counts.size - 1], category)
   }
-}
-
-// The categories that contain `inner` form a chain.
-pub proof fn containers_nest(parents: [Int], inner: Int, outer: Int, other: Int) {
-  require is_inside(parents, inner, outer)
-  decreases inner
-  claim if other <= outer {
-    is_inside(parents, inner, other) == is_inside(parents, outer, other)
-  }
-
-  if inner != outer { containers_nest(parents, parents[inner], outer, other) }
 }

@@ -5,7 +5,10 @@ import ../meaning {
 }
 import ../tallies { Allowance }
 import ./pairing { totals_decide }
-import ./totals { children_fit, children_total, one_count_changes, root_total_is_sum, total_splits }
+import ./totals {
+  children_fit, children_total, more_items_cover, one_count_changes, root_total_is_sum,
+  total_splits, with_more,
+}
 
 pub proof fn room_is_a_limit(
   parents: [Int],
@@ -169,22 +172,6 @@ pub proof fn totals_and_ceilings_decide(
   }
 }
 
-spec fn with_more(counts: [Int], category: Int, more: Int) -> List<Int> {
-  require 0 <= category < counts.size
-
-  counts.with_item_at(category, counts[category] + more)
-}
-
-proof fn more_items_cover(parents: [Int], counts: [Int], category: Int, more: Int) {
-  require are_counts(parents, counts), 0 <= category < parents.size, more >= 0
-
-  spec after = with_more(counts, category, more)
-
-  claim are_counts(parents, after) and after.sum() == counts.sum() + more
-  claim covers(parents, after, counts)
-  claim total_in(parents, after, category) == total_in(parents, counts, category) + more
-}
-
 // The counts if every item that's known only by a broader category turns out to be in this one.
 spec fn pushed_down(parents: [Int], counts: [Int], category: Int) -> List<Int> {
   require is_tree(parents), counts.size == parents.size, 0 <= category < parents.size
@@ -292,4 +279,14 @@ pub proof fn room_is_in_range(parents: [Int], counts: [Int], category: Int) {
     room_is_in_range(parents, counts, parents[category])
     children_fit(parents, counts, category)
   }
+}
+
+pub proof fn above_grows(parents: [Int], counts: [Int], inner: Int, outer: Int) {
+  require is_tree(parents), are_counts(parents, counts), 0 <= outer < parents.size
+  decreases inner
+  claim if inner != outer and is_inside(parents, inner, outer) {
+    count_above(parents, counts, inner) >= count_above(parents, counts, outer) + counts[outer]
+  }
+
+  if 0 < inner < parents.size { above_grows(parents, counts, parents[inner], outer) }
 }

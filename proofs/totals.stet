@@ -1,5 +1,6 @@
 // Lemmas on how a category's total relates to its counts, and to its children's totals.
 import ../meaning { are_counts, covers, is_inside, is_tree, total_in }
+import ./nesting { child_toward, containers_nest, is_in_one_child, is_in_some_child, root_holds }
 
 // The sum of the totals of a category's children, leaving out those numbered below `from`.
 pub spec fn children_total(parents: [Int], counts: [Int], category: Int, from: Int) -> Int {
@@ -8,33 +9,6 @@ pub spec fn children_total(parents: [Int], counts: [Int], category: Int, from: I
   if from < 1 or from >= parents.size { return 0 }
   children_total(parents, counts, category, from + 1)
     + if parents[from] == category { total_in(parents, counts, from) } else { 0 }
-}
-
-// The child of `outer` that `inner` is inside, or 0 if there isn't one.
-spec fn child_toward(parents: [Int], inner: Int, outer: Int) -> Int {
-  decreases inner
-  claim result == 0 or (0 <= outer < result <= inner and result < parents.size)
-
-  if not (0 < inner < parents.size and 0 <= parents[inner] < inner) { return 0 }
-  if parents[inner] == outer { inner } else { child_toward(parents, parents[inner], outer) }
-}
-
-proof fn is_in_some_child(parents: [Int], inner: Int, outer: Int) {
-  require is_tree(parents), 0 <= inner < parents.size
-  decreases inner
-  claim (child_toward(parents, inner, outer) > 0)
-    == (inner != outer and is_inside(parents, inner, outer))
-
-  if inner > 0 { is_in_some_child(parents, parents[inner], outer) }
-}
-
-proof fn is_in_one_child(parents: [Int], inner: Int, outer: Int, child: Int) {
-  require is_tree(parents), 0 <= inner < parents.size, 0 < child < parents.size
-  decreases inner
-  claim (child_toward(parents, inner, outer) == child)
-    == (parents[child] == outer and is_inside(parents, inner, child))
-
-  if inner > 0 { is_in_one_child(parents, parents[inner], outer, child) }
 }
 
 proof fn last_count_is_in_one_child(parents: [Int], counts: [Int], category: Int, from: Int) {
@@ -79,14 +53,6 @@ pub proof fn total_splits(parents: [Int], counts: [Int], category: Int, from: In
   }
 }
 
-pub proof fn root_holds(parents: [Int], category: Int) {
-  require is_tree(parents), 0 <= category < parents.size
-  decreases category
-  claim is_inside(parents, category, 0)
-
-  if category > 0 { root_holds(parents, parents[category]) }
-}
-
 pub proof fn root_total_is_sum(parents: [Int], counts: [Int]) {
   require is_tree(parents), counts.size <= parents.size
   claim total_in(parents, counts, 0) == counts.sum()
@@ -106,6 +72,15 @@ pub proof fn total_is_in_range(parents: [Int], counts: [Int], category: Int) {
   }
 }
 
+pub proof fn count_is_in_total(parents: [Int], counts: [Int], category: Int) {
+  require every count in counts { count >= 0 }
+  require 0 <= category < counts.size
+  claim counts[category] <= total_in(parents, counts, category)
+
+  last = counts.size - 1
+  if category < last { count_is_in_total(parents, counts[..last], category) }
+}
+
 pub proof fn totals_add_up(parents: [Int], a: [Int], b: [Int], both: [Int], category: Int) {
   require a.size == both.size, b.size == both.size
   require every at, count in both { count == a[at] + b[at] }
@@ -116,6 +91,48 @@ pub proof fn totals_add_up(parents: [Int], a: [Int], b: [Int], both: [Int], cate
   if both.size > 0 {
     last = both.size - 1
     totals_add_up(parents, a[..last], b[..last], both[..last], category)
+  }
+}
+
+// Counts that agree inside a category have the same totals there.
+pub proof fn same_inside(parents: [Int], a: [Int], b: [Int], outer: Int, category: Int) {
+  require a.size == b.size,
+    every at, count in a {
+      if is_inside(parents, at, outer) { count == b[at] }
+    }
+
+  decreases a.size
+  claim if is_inside(parents, category, outer) {
+    total_in(parents, a, category) == total_in(parents, b, category)
+  }
+
+  if a.size > 0 {
+    last = a.size - 1
+    same_inside(parents, a[..last], b[..last], outer, category)
+    if is_inside(parents, last, category) { containers_nest(parents, last, category, outer) }
+  }
+}
+
+// A category whose total is 0 has no counts inside it.
+pub proof fn empty_inside(parents: [Int], counts: [Int], outer: Int) {
+  require every count in counts { count >= 0 }
+  require total_in(parents, counts, outer) == 0
+  decreases counts.size
+  claim every at, count in counts {
+    if is_inside(parents, at, outer) { count == 0 }
+  }
+
+  if counts.size > 0 { empty_inside(parents, counts[..counts.size - 1], outer) }
+}
+
+// If counts only differ inside a category, their sums differ as much as its totals do.
+pub proof fn sums_differ_inside(parents: [Int], a: [Int], b: [Int], outer: Int) {
+  require a.size == b.size, every at, count in a { is_inside(parents, at, outer) or count == b[at] }
+  decreases a.size
+  claim a.sum() - b.sum() == total_in(parents, a, outer) - total_in(parents, b, outer)
+
+  if a.size > 0 {
+    sums_differ_inside(parents, a[..a.size - 1], b[..b.size - 1], outer)
   }
 }
 
@@ -140,6 +157,43 @@ pub proof fn one_count_changes(
   if before.size > 0 {
     one_count_changes(parents, before[..before.size - 1], after[..after.size - 1], at, category)
   }
+}
+
+// Moving items from a category up to its parent changes no other category's total.
+pub proof fn moving_up(parents: [Int], before: [Int], after: [Int], child: Int, moved: Int) {
+  require is_tree(parents), before.size == parents.size, 0 < child < parents.size
+  require after == before
+    .with_item_at(child, before[child] - moved)
+    .with_item_at(parents[child], before[parents[child]] + moved)
+  claim every at in 0..parents.size {
+    total_in(parents, after, at)
+      == total_in(parents, before, at) - if at == child { moved } else { 0 }
+  }
+
+  between = before.with_item_at(child, before[child] - moved)
+  prove every at in 0..parents.size {
+    total_in(parents, after, at)
+      == total_in(parents, before, at) - if at == child { moved } else { 0 }
+  } by {
+    one_count_changes(parents, before, between, child, at)
+    one_count_changes(parents, between, after, parents[child], at)
+  }
+}
+
+pub spec fn with_more(counts: [Int], category: Int, more: Int) -> List<Int> {
+  require 0 <= category < counts.size
+
+  counts.with_item_at(category, counts[category] + more)
+}
+
+pub proof fn more_items_cover(parents: [Int], counts: [Int], category: Int, more: Int) {
+  require are_counts(parents, counts), 0 <= category < parents.size, more >= 0
+
+  spec after = with_more(counts, category, more)
+
+  claim are_counts(parents, after) and after.sum() == counts.sum() + more
+  claim covers(parents, after, counts)
+  claim total_in(parents, after, category) == total_in(parents, counts, category) + more
 }
 
 // Moving a category's own count up to its parent changes no other category's total.
