@@ -27,12 +27,12 @@ import ./proofs/merging {
 }
 import ./proofs/pairing { totals_decide }
 import ./proofs/room {
-  above_grows, detail_stays_in_room, room_can_be_filled, room_is_a_limit, room_is_in_range,
-  total_is_the_fewest, totals_and_ceilings_decide,
+  above_grows, room_can_be_filled, room_is_a_limit, room_is_in_range, total_is_the_fewest,
+  totals_and_ceilings_decide,
 }
 import ./proofs/totals {
-  children_fit, children_total, count_is_in_total, moving_up, only_its_total_falls,
-  root_total_is_sum, total_is_in_range, total_splits, totals_add_up, totals_fix_counts,
+  children_fit, children_total, count_is_in_total, moving_up, root_total_is_sum, total_is_in_range,
+  total_splits, totals_add_up, totals_fix_counts,
 }
 import ./quoting { printed_name, quoted }
 import ./tree as trees

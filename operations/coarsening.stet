@@ -77,7 +77,7 @@ fn Tally.keeping(self, is_kept: [Bool]) -> Tally {
       spec before = counts
       counts[parents[category]] += counts[category]
       counts[category] = 0
-      proof only_its_total_falls(parents, before, counts, category)
+      proof moving_up(parents, before, counts, category, before[category])
     }
   }
 

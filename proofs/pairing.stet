@@ -6,7 +6,7 @@ import ../meaning {
 }
 import ../tallies { Allowance }
 import ./nesting { containers_nest, root_holds }
-import ./totals { one_count_changes, root_total_is_sum }
+import ./totals { one_count_changes, root_total_is_sum, with_more }
 
 pub proof fn totals_decide(parents: [Int], real: [Int], recorded: [Int], allowance: Allowance) {
   require is_tree(parents), are_counts(parents, recorded)
@@ -34,8 +34,8 @@ proof fn pairing_covers(parents: [Int], real: [Int], recorded: [Int], items: [It
 
   if items.size > 0 {
     item = items[items.size - 1]
-    other_real = one_fewer(real, item.real)
-    other_recorded = one_fewer(recorded, item.recorded)
+    other_real = with_more(real, item.real, -1)
+    other_recorded = with_more(recorded, item.recorded, -1)
     pairing_covers(parents, other_real, other_recorded, items[..items.size - 1])
     prove every at in 0..parents.size {
       total_in(parents, real, at) >= total_in(parents, recorded, at)
@@ -64,8 +64,8 @@ proof fn covering_pairs_off(parents: [Int], real: [Int], recorded: [Int]) {
     outer = last_used(parents, recorded, 0)
     prove last_used(parents, recorded, outer) >= outer
     inner = last_used(parents, real, outer)
-    other_real = one_fewer(real, inner)
-    other_recorded = one_fewer(recorded, outer)
+    other_real = with_more(real, inner, -1)
+    other_recorded = with_more(recorded, outer, -1)
     prove every at in 0..parents.size {
       total_in(parents, other_real, at) >= total_in(parents, other_recorded, at)
     } by {
@@ -91,12 +91,6 @@ proof fn covering_pairs_off(parents: [Int], real: [Int], recorded: [Int]) {
 proof fn shows(parents: [Int], real: [Int], recorded: [Int], pairing: Pairing) {
   require pairs_off(parents, real, recorded, pairing.items)
   claim can_pair(parents, real, recorded)
-}
-
-spec fn one_fewer(counts: [Int], at: Int) -> List<Int> {
-  require 0 <= at < counts.size
-
-  counts.with_item_at(at, counts[at] - 1)
 }
 
 // The last category inside this one that has a count of its own, or -1 if there isn't one.

@@ -36,10 +36,11 @@ proof fn shared_items_fit(a: Tally, b: Tally, at: Int) {
   require a.tree == b.tree, 0 <= at < a.tree.size()
 
   spec parents = a.tree.parents()
+  spec needed = need_in(parents, a.counts, b.counts, at)
 
   claim every truth: Description {
     if a.allows(truth.counts) and b.allows(truth.counts) {
-      has_room(a, b, at) and truth.counts.sum() >= need_in(parents, a.counts, b.counts, at)
+      has_room(a, b, at) and truth.counts.sum() >= needed
     }
   } by {
     // The real items are at least what the category needs.
@@ -49,8 +50,8 @@ proof fn shared_items_fit(a: Tally, b: Tally, at: Int) {
     total_is_in_range(parents, truth.counts, at)
 
     // They're also within each description's room.
-    detail_stays_in_room(parents, truth.counts, a.counts, at)
-    detail_stays_in_room(parents, truth.counts, b.counts, at)
+    room_is_a_limit(parents, a.counts, a.allowance, at, needed - 1)
+    room_is_a_limit(parents, b.counts, b.allowance, at, needed - 1)
   }
 }
 

@@ -4,10 +4,11 @@ import ../meaning {
   is_inside, is_tree, may_miss, room_in, satisfies, total_in,
 }
 import ../tallies { Allowance }
+import ./nesting { root_holds }
 import ./pairing { totals_decide }
 import ./totals {
-  children_fit, children_total, more_items_cover, one_count_changes, root_total_is_sum,
-  total_splits, with_more,
+  children_fit, children_total, more_items_cover, moving_up, root_total_is_sum, total_splits,
+  with_more,
 }
 
 pub proof fn room_is_a_limit(
@@ -31,7 +32,12 @@ pub proof fn room_is_a_limit(
     }
   } by {
     totals_decide(parents, truth.counts, counts, allowance)
-    detail_stays_in_room(parents, truth.counts, counts, category)
+    other_branches_cover(parents, truth.counts, counts, category, 0)
+
+    // The root has every category, and all of the items.
+    root_holds(parents, category)
+    root_total_is_sum(parents, truth.counts)
+    root_total_is_sum(parents, counts)
   }
 }
 
@@ -200,33 +206,7 @@ proof fn pushing_down_fills_room(parents: [Int], counts: [Int], category: Int) {
     parent = parents[category]
     pushing_down_fills_room(parents, counts, parent)
     above = pushed_down(parents, counts, parent)
-    emptied = above.with_item_at(parent, 0)
-    prove every at in 0..parents.size {
-      total_in(parents, pushed, at)
-        == total_in(parents, above, at) + if at == category { above[parent] } else { 0 }
-    } by {
-      one_count_changes(parents, above, emptied, parent, at)
-      one_count_changes(parents, emptied, pushed, category, at)
-    }
-  }
-}
-
-pub proof fn detail_stays_in_room(parents: [Int], real: [Int], recorded: [Int], category: Int) {
-  require is_tree(parents), are_counts(parents, real), are_counts(parents, recorded)
-  require covers(parents, real, recorded), 0 <= category < parents.size
-  decreases category
-  claim total_in(parents, real, category)
-    <= room_in(parents, recorded, category) + real.sum() - recorded.sum()
-
-  if category == 0 {
-    // The root has all of each description's items.
-    root_total_is_sum(parents, real)
-    root_total_is_sum(parents, recorded)
-  } else {
-    detail_stays_in_room(parents, real, recorded, parents[category])
-    total_splits(parents, real, parents[category], 1)
-    total_splits(parents, recorded, parents[category], 1)
-    siblings_cover(parents, real, recorded, category, 1)
+    moving_up(parents, above, pushed, category, -above[parent])
   }
 }
 

@@ -159,7 +159,8 @@ pub proof fn one_count_changes(
   }
 }
 
-// Moving items from a category up to its parent changes no other category's total.
+// Moving items from a category up to its parent changes no other category's total. A negative
+// number moves them down.
 pub proof fn moving_up(parents: [Int], before: [Int], after: [Int], child: Int, moved: Int) {
   require is_tree(parents), before.size == parents.size, 0 < child < parents.size
   require after == before
@@ -194,19 +195,6 @@ pub proof fn more_items_cover(parents: [Int], counts: [Int], category: Int, more
   claim are_counts(parents, after) and after.sum() == counts.sum() + more
   claim covers(parents, after, counts)
   claim total_in(parents, after, category) == total_in(parents, counts, category) + more
-}
-
-// Moving a category's own count up to its parent changes no other category's total.
-pub proof fn only_its_total_falls(parents: [Int], before: [Int], after: [Int], moved: Int) {
-  require is_tree(parents), before.size == parents.size, 0 < moved < parents.size
-  require after
-    == before
-      .with_item_at(parents[moved], before[parents[moved]] + before[moved])
-      .with_item_at(moved, 0)
-  claim every at in 0..parents.size {
-    total_in(parents, after, at)
-      == total_in(parents, before, at) - if at == moved { before[moved] } else { 0 }
-  }
 }
 
 proof fn children_total_grows(parents: [Int], counts: [Int], child: Int, from: Int) {
