@@ -2,7 +2,7 @@
 
 pub module
 
-part allowance, failures, laws, printing, proofs/reconciling
+part allowance, failures, laws, printing, proofs/reconcile_steps
 part operations/adding
 part operations/coarsening
 part operations/reconciling
@@ -21,7 +21,7 @@ import ./meaning {
 import ./proofs/leaving {
   broader_items_could_leave, enough_stay, has_given, recorded_items_could_leave, taking_from,
 }
-import ./proofs/merging {
+import ./proofs/needs {
   children_need, covering_meets_need, merge_covers_both, merge_has_what_is_needed, need_can_be_met,
   need_in, need_is_a_minimum, need_is_in_range, own_need,
 }

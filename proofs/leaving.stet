@@ -162,7 +162,10 @@ pub proof fn recorded_items_could_leave(
   }
 
   above_grows(parents, counts, from, category)
-  shows(parents, counts, allowance, from, leaving, category, Departure { real: counts, stayed })
+  departure_is_a_witness(parents, counts, allowance, from, leaving, category, Departure {
+    real: counts,
+    stayed,
+  })
 }
 
 // If too few were recorded in `from`, the items that stay may be just those that `rest` records.
@@ -211,10 +214,14 @@ pub proof fn broader_items_could_leave(
     leaving_lowers_totals(parents, real, from, leaving, rest, at)
   }
 
-  shows(parents, counts, allowance, from, leaving, category, Departure { real, stayed: rest })
+  departure_is_a_witness(parents, counts, allowance, from, leaving, category, Departure {
+    real,
+    stayed: rest,
+  })
 }
 
-proof fn shows(
+// Gives the prover the departure that `could_keep` asks for.
+proof fn departure_is_a_witness(
   parents: [Int],
   counts: [Int],
   allowance: Allowance,

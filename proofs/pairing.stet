@@ -57,7 +57,7 @@ proof fn covering_pairs_off(parents: [Int], real: [Int], recorded: [Int]) {
 
   if recorded.sum() == 0 {
     // With no items, the empty pairing will do.
-    shows(parents, real, recorded, Pairing { items: [] })
+    pairing_is_a_witness(parents, real, recorded, Pairing { items: [] })
   } else {
     root_total_is_sum(parents, recorded)
     last_used_decides(parents, recorded, 0)
@@ -81,14 +81,15 @@ proof fn covering_pairs_off(parents: [Int], real: [Int], recorded: [Int]) {
         can_pair(parents, real, recorded)
       }
     } by {
-      shows(parents, real, recorded, Pairing {
+      pairing_is_a_witness(parents, real, recorded, Pairing {
         items: rest.items + [Item { real: inner, recorded: outer }],
       })
     }
   }
 }
 
-proof fn shows(parents: [Int], real: [Int], recorded: [Int], pairing: Pairing) {
+// Gives the prover the pairing that `can_pair` asks for.
+proof fn pairing_is_a_witness(parents: [Int], real: [Int], recorded: [Int], pairing: Pairing) {
   require pairs_off(parents, real, recorded, pairing.items)
   claim can_pair(parents, real, recorded)
 }

@@ -1,4 +1,5 @@
-// Lemmas on the fewest and the most items that a description lets a category have.
+// Lemmas on the fewest and the most items that a description lets a category have, and on when one
+// description allows only items that another does.
 import ../meaning {
   Description, allows_at_most, are_counts, count_above, covers, has_at_least, is_detail_of,
   is_inside, is_tree, may_miss, room_in, satisfies, total_in,

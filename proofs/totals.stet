@@ -38,7 +38,9 @@ proof fn no_counts_no_children_total(parents: [Int], counts: [Int], category: In
   }
 }
 
-// A category's total is its own count plus its children's totals.
+// A category's total is its own count plus its children's totals. Its children all come after it,
+// so any `from` up to the next number leaves none out. The caller picks the one that its own sum
+// starts at: `category + 1` in a backward loop, or 1 to go through all the siblings.
 pub proof fn total_splits(parents: [Int], counts: [Int], category: Int, from: Int) {
   require is_tree(parents), counts.size <= parents.size, 1 <= from <= category + 1
   claim total_in(parents, counts, category)

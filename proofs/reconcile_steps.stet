@@ -1,4 +1,4 @@
-// The steps of the proof of `Tally.reconcile`.
+// The steps of the proof of `Tally.reconcile`. They apply needs.stet and room.stet to tallies.
 part of tallies
 
 // Whether each tally, with its allowance, has room for what both of them need in a category.

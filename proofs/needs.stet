@@ -1,4 +1,4 @@
-// Lemmas on the fewest items that two descriptions let a category have.
+// Lemmas on the fewest items that two descriptions let a category have, which is its need.
 import ../meaning { Description, are_counts, covers, is_tree, need_at_least, total_in }
 import ./totals { children_total, total_splits }
 
