@@ -125,12 +125,7 @@ pub proof fn taking_out_0_changes_nothing(tally: Tally, name: Str) {
 
   (parents, from) = (tally.tree.parents(), tally.tree.number(name))
   if tally.without(name, 0) returns rest {
-    prove every at in 0..parents.size {
-      total_in(parents, rest.counts, at) == total_in(parents, tally.counts, at)
-    } by {
-      above_grows(parents, tally.counts, from, at)
-    }
-
+    above_grows(parents, tally.counts, from)
     totals_fix_counts(parents, rest.counts, tally.counts)
   }
 }

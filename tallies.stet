@@ -27,8 +27,8 @@ import ./proofs/needs {
 }
 import ./proofs/pairing { totals_decide }
 import ./proofs/room {
-  above_grows, room_can_be_filled, room_is_a_limit, room_is_in_range, total_is_the_fewest,
-  totals_and_ceilings_decide,
+  above_grows, room_can_be_filled, room_decides_the_most, room_is_a_limit, room_is_in_range,
+  same_above, total_is_the_fewest, totals_and_ceilings_decide,
 }
 import ./proofs/totals {
   children_fit, children_total, count_is_in_total, moving_up, root_total_is_sum, total_is_in_range,
@@ -170,36 +170,36 @@ pub fn Tally.at_most(self, category: Str) -> Count fails UnknownCategory | NoLim
   claim succeeds == (@tree.has(category) and @has_limit())
   claim if fails UnknownCategory(unknown) { unknown.name == category }
   claim if succeeds {
-    allows_at_most(@tree.parents(), @counts, @allowance, @tree.number(category), result)
-      and not allows_at_most(
-        @tree.parents(),
-        @counts,
-        @allowance,
-        @tree.number(category),
-        result - 1,
-      )
+    @has_at_most(@tree.number(category), result)
+      and not @has_at_most(@tree.number(category), result - 1)
   }
 
-  var at = @tree.number(category)
-  var most = @totals[at]
-  spec room = room_in(@tree.parents(), @counts, at)
-  spec limit = room + if @allowance is :up_to(missed) { missed } else { 0 }
-  proof room_is_a_limit(@tree.parents(), @counts, @allowance, at, limit)
-  proof room_can_be_filled(@tree.parents(), @counts, @allowance, at, limit - 1)
-  proof room_is_in_range(@tree.parents(), @counts, at)
+  at = @tree.number(category)
+  proof room_decides_the_most(@tree.parents(), @counts, @allowance, at)
+  @allowance.on_top_of(@room(at)) else fail NoLimit {}
+}
+
+// The recorded items that could be in the category with this number.
+fn Tally.room(self, category: Size) -> Count {
+  proved require category < @totals.size
+  claim result == room_in(@tree.parents(), @counts, category) and result <= @total()
+
+  var at = category, room = @totals[category]
+  proof room_is_in_range(@tree.parents(), @counts, category)
 
   // This takes one step for each level. It's a `for` so that an importer can see that it ends.
   for steps_left in reverse 0..@tree.size() {
     invariant at < @tree.size() and at <= steps_left
-    invariant most + count_above(@tree.parents(), @counts, at) == room
+    invariant room + count_above(@tree.parents(), @counts, at)
+      == room_in(@tree.parents(), @counts, category)
 
     if at == 0 { break }
     at = @tree.parents()[at]
     proof room_is_in_range(@tree.parents(), @counts, at)
-    most += @counts[at]
+    room += @counts[at]
   }
 
-  @allowance.on_top_of(most) else fail NoLimit {}
+  room
 }
 
 // Lists the counts that aren't 0, in the tree's order and in the form that `Tally.new` takes.

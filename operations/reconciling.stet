@@ -103,7 +103,7 @@ pub fn Tally.reconcile(self, other: Tally) -> Tally fails DifferentTrees | Confl
   merged
 }
 
-// What `at_most` says of every category before it adds the allowance, in one pass.
+// The `room` of every category, in one pass.
 fn Tally.rooms(self) -> List<Count> {
   claim result.size == @tree.size()
   claim every at, room in result { room == room_in(@tree.parents(), @counts, at) }

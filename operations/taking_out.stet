@@ -48,29 +48,12 @@ pub fn Tally.without(self, category: Str, count: Int) -> Tally
   if count < 0 { fail NegativeCount { category, count } }
 
   proof room_is_in_range(@tree.parents(), @counts, at)
-  proof room_can_be_filled(@tree.parents(), @counts, @allowance, at, count - 1)
-  spec limit = room_in(@tree.parents(), @counts, at)
-    + if @allowance is :up_to(missed) { missed } else { 0 }
-  proof room_is_a_limit(@tree.parents(), @counts, @allowance, at, limit)
-  proof room_can_be_filled(@tree.parents(), @counts, @allowance, at, limit - 1)
+  proof room_decides_the_most(@tree.parents(), @counts, @allowance, at)
+  proof above_grows(@tree.parents(), @counts, at)
 
   var counts = @counts_in_doubt(at, count)
-  spec gathered = counts
-  proof count_is_in_total(@tree.parents(), gathered, at)
-  prove every each in 0..at + 1 {
-    count_above(@tree.parents(), gathered, each) == count_above(@tree.parents(), @counts, each)
-  }
-
+  proof same_above(@tree.parents(), counts, @counts, at)
   unrecorded = take_nearest_first(@tree.parents(), edit counts, at, count)
-  prove every each in 0..counts.size {
-    total_in(@tree.parents(), counts, each)
-        == total_after(@tree.parents(), @counts, at, count, each)
-      and (is_inside(@tree.parents(), each, at)
-        or counts[each] == count_after(@tree.parents(), @counts, at, count, each))
-  } by {
-    above_grows(@tree.parents(), @counts, at, each)
-  }
-
   allowance: Allowance = match @allowance {
     :up_to(missed) if missed < unrecorded => fail TooFewItems {
       category,
@@ -89,7 +72,10 @@ pub fn Tally.without(self, category: Str, count: Int) -> Tally
 fn Tally.counts_in_doubt(self, outer: Size, leaving: Count) -> List<Count> {
   require outer < @tree.size()
   claim result.size == @tree.size() and result.sum() == @total()
-  claim result[outer] >= min(@totals[outer], leaving)
+  claim min(@totals[outer], leaving) <= result[outer] <= @totals[outer] by {
+    count_is_in_total(@tree.parents(), result, outer)
+  }
+
   claim every at in 0..@tree.size() {
     is_inside(@tree.parents(), at, outer) or result[at] == @counts[at]
   }

@@ -161,7 +161,7 @@ pub proof fn recorded_items_could_leave(
     containers_nest(parents, at, first, from)
   }
 
-  above_grows(parents, counts, from, category)
+  above_grows(parents, counts, from)
   departure_is_a_witness(parents, counts, allowance, from, leaving, category, Departure {
     real: counts,
     stayed,

@@ -99,6 +99,24 @@ pub proof fn room_can_be_filled(
   }
 }
 
+// The most that a category can have is exactly its room plus the allowance.
+pub proof fn room_decides_the_most(
+  parents: [Int],
+  counts: [Int],
+  allowance: Allowance,
+  category: Int,
+) {
+  require is_tree(parents), are_counts(parents, counts), 0 <= category < parents.size
+  require may_miss(allowance, 0)
+  claim every limit: Int {
+    allows_at_most(parents, counts, allowance, category, limit)
+      == not may_miss(allowance, limit + 1 - room_in(parents, counts, category))
+  } by {
+    room_is_a_limit(parents, counts, allowance, category, limit)
+    room_can_be_filled(parents, counts, allowance, category, limit)
+  }
+}
+
 // One way that the items could be rules out any limit that it breaks.
 proof fn could_be(
   parents: [Int],
@@ -262,12 +280,25 @@ pub proof fn room_is_in_range(parents: [Int], counts: [Int], category: Int) {
   }
 }
 
-pub proof fn above_grows(parents: [Int], counts: [Int], inner: Int, outer: Int) {
-  require is_tree(parents), are_counts(parents, counts), 0 <= outer < parents.size
+// The items above a category include those of each one that contains it, and those above that.
+pub proof fn above_grows(parents: [Int], counts: [Int], inner: Int) {
+  require is_tree(parents), are_counts(parents, counts)
   decreases inner
-  claim if inner != outer and is_inside(parents, inner, outer) {
-    count_above(parents, counts, inner) >= count_above(parents, counts, outer) + counts[outer]
+  claim every outer in 0..parents.size {
+    if inner != outer and is_inside(parents, inner, outer) {
+      count_above(parents, counts, inner) >= count_above(parents, counts, outer) + counts[outer]
+    }
   }
 
-  if 0 < inner < parents.size { above_grows(parents, counts, parents[inner], outer) }
+  if 0 < inner < parents.size { above_grows(parents, counts, parents[inner]) }
+}
+
+// The items above a category only depend on the counts that come before it.
+pub proof fn same_above(parents: [Int], a: [Int], b: [Int], last: Int) {
+  require is_tree(parents), a.size == parents.size, b.size == parents.size
+  require 0 <= last < parents.size, every at in 0..last { a[at] == b[at] }
+  decreases last
+  claim every at in 0..last + 1 { count_above(parents, a, at) == count_above(parents, b, at) }
+
+  if last > 0 { same_above(parents, a, b, last - 1) }
 }
