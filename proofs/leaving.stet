@@ -153,7 +153,7 @@ pub proof fn recorded_items_could_leave(
 
   // The others leave from anywhere in `from`.
   stayed = thinned(parents, between, from, leaving - early)
-  thinning_takes_them(parents, between, from, leaving - early)
+  thinning_takes_them(parents, between, from, leaving - early)  // It still has enough.
   leaving_lowers_totals(parents, between, from, leaving - early, stayed, category)
   prove every at in 0..parents.size {
     if is_inside(parents, at, first) { is_inside(parents, at, from) }

@@ -78,10 +78,8 @@ proof fn conflict_is_right(a: Tally, b: Tally, at: Int, needed: Int, room: Int) 
   need_can_be_met(parents, a.counts, b.counts, at)
 
   // Either tally may be the one that's short of room.
-  room_is_a_limit(parents, a.counts, a.allowance, at, room)
-  room_is_a_limit(parents, b.counts, b.allowance, at, room)
-  room_can_be_filled(parents, a.counts, a.allowance, at, room - 1)
-  room_can_be_filled(parents, b.counts, b.allowance, at, room - 1)
+  room_decides_the_most(parents, a.counts, a.allowance, at)
+  room_decides_the_most(parents, b.counts, b.allowance, at)
 }
 
 proof fn room_rules_out_conflicts(a: Tally, b: Tally, at: Int) {
@@ -137,7 +135,7 @@ proof fn merge_allows_what_both_do(a: Tally, b: Tally, merged: Tally) {
   claim a.allows(merged.counts) and b.allows(merged.counts) by {
     // The merged counts cover themselves, and so cover each description.
     totals_decide(parents, merged.counts, a.counts, a.allowance)
-    totals_decide(parents, merged.counts, b.counts, b.allowance)
+    totals_decide(parents, merged.counts, b.counts, b.allowance)  // As for `a`.
     merge_covers_both(parents, a.counts, b.counts, merged.counts, merged.counts)
   }
 }

@@ -38,7 +38,6 @@ pub proof fn room_is_a_limit(
     // The root has every category, and all of the items.
     root_holds(parents, category)
     root_total_is_sum(parents, truth.counts)
-    root_total_is_sum(parents, counts)
   }
 }
 
@@ -190,10 +189,9 @@ pub proof fn totals_and_ceilings_decide(
 
     more_items_cover(parents, a, 0, missed)
 
-    // These items satisfy `a`, and don't satisfy `b`.
     truth = Description { counts: with_more(a, 0, missed) }
-    could_be(parents, a, a_allowance, truth, 0)
-    totals_decide(parents, truth.counts, b, b_allowance)
+    could_be(parents, a, a_allowance, truth, 0)           // These items satisfy `a`.
+    totals_decide(parents, truth.counts, b, b_allowance)  // They don't satisfy `b`.
   }
 }
 
