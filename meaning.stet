@@ -1,6 +1,7 @@
 // The terms that the package's claims use. A category is a number, `parents` has each category's
 // parent, and a list of counts has how many items are known by exactly each category. A term that
-// reads a tally, a tree or a failure is beside its claims, and is built from these.
+// reads a tally, a tree or a failure is beside the claims that use it, since it may need private
+// fields.
 
 import ./tallies { Allowance }
 
@@ -235,8 +236,8 @@ pub spec fn could_keep(
 }
 
 // The recorded items that a category still has once `leaving` items have left `from`. One that's
-// inside `from` may have lost them all. One that contains `from` lost them, as far as it had
-// recorded items that could be in `from`. Other branches lost none.
+// inside `from` loses that many, or all that it has. One that contains `from` loses that many, or
+// all of its items that could be in `from`. Other branches lose none.
 pub spec fn total_after(
   parents: [Int],
   counts: [Int],

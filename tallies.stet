@@ -1,4 +1,5 @@
 // Counts over a tree of categories, where some items are known only by a broad category.
+// This file makes and reads a tally, and its parts have the rest.
 
 pub module
 
